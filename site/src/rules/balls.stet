@@ -1,6 +1,9 @@
 // Balls, and the counts that are read from a row of them.
 
+import json { Json }
+
 pub type Color = gold | blue
+pub Color is Json
 
 pub table Color.other(self) -> Color {
   :gold => :blue
