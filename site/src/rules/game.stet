@@ -1,0 +1,98 @@
+// A whole game. A move that comes at the wrong time changes nothing.
+import json { Json }
+import random
+
+import ./balls { Color }
+import ./habit { Habit }
+import ./round { Round }
+import ./terms
+import ./urn { Urn }
+
+// `urn` is the sealed one on the table. There's none while the last of `rounds` is being revealed.
+pub type Game { pub readonly rounds: List<Round>, pub readonly urn: Urn?, pub readonly points: Int }
+  // Every point is accounted for, and the player is never in debt.
+  claim @points
+    == terms.starting_points + @rounds.sum(round => round.points()) - (@urn?.spent() else 0)
+  claim @points >= 0
+  claim every method { keeps_its_word(old self, self) }
+
+pub Game is Json
+
+// A sealed urn either stays on the table with its habit, or is opened and shows that habit and the
+// balls that were seen. No earlier round is rewritten.
+spec fn keeps_its_word(was: Game, now: Game) -> Bool {
+  sealed = was.urn else return now.rounds == was.rounds
+  if now.urn is some(urn) {
+    return urn.secret() == sealed.secret() and now.rounds == was.rounds
+  }
+
+  opened = now.rounds.last() else return false
+  now.rounds == was.rounds + [opened]
+    and opened.habit == sealed.secret()
+    and opened.balls == sealed.shown()
+}
+
+pub fn Game.new() -> Game {
+  Game { rounds: [], urn: none, points: terms.starting_points }
+}
+
+// The round whose urn stands open on the table.
+pub fn Game.revealed(self) -> Round? {
+  if @urn is none { @rounds.last() } else { none }
+}
+
+// The balls on the table.
+pub fn Game.shown(self) -> List<Color> {
+  if @urn is some(urn) { return urn.shown() }
+  @rounds.last()?.balls else []
+}
+
+// Which urn is on the table, counting from 1.
+pub fn Game.urn_number(self) -> Int {
+  if @revealed() is none { @rounds.size + 1 } else { @rounds.size }
+}
+
+pub fn Game.is_pouring(self) -> Bool { @urn is some(urn) and urn.is_pouring() }
+
+pub fn Game.can_guess(self) -> Bool { @urn is some(urn) and not urn.is_pouring() }
+
+pub fn Game.can_buy(self) -> Bool {
+  @can_guess() and @urn is some(urn) and urn.has_handful() and @points >= terms.handful_price
+}
+
+// The seed alone picks the habit, so nothing that the player has done can sway it.
+pub fn Game.bring_urn(edit self, seed: u64) {
+  claim if old @urn is none {
+    @is_pouring() and @shown().is_empty()
+  } else {
+    identical(self, old self)
+  }
+
+  if @urn is not none { return }
+  var rng = random.new(seed)
+  habit = Habit.all[rng.below(Habit.all.size)]
+  @urn = Urn(habit, edit rng)
+}
+
+pub fn Game.draw(edit self) {
+  if edit @urn is some(urn) { urn.draw() }
+}
+
+pub fn Game.buy_handful(edit self) {
+  claim if old @can_buy() { @points == old @points - 5 } else { identical(self, old self) }
+
+  if not @can_buy() { return }
+  if edit @urn is some(urn) { urn.allow_handful() }
+  @points -= terms.handful_price
+}
+
+pub fn Game.guess(edit self, guess: Habit) {
+  claim if old @can_guess() { @revealed()?.guess == guess } else { identical(self, old self) }
+
+  urn = @urn else return
+  if urn.is_pouring() { return }
+  round = urn.open(guess)
+  @points += round.winnings()
+  @rounds.push(round)
+  @urn = none
+}
