@@ -1,0 +1,7 @@
+.page { max-width: 76rem; margin: 0 auto; padding: clamp(0.6rem, 2vw, 1.25rem) }
+
+header { display: flex; flex-wrap: wrap; align-items: center; gap: 0.25rem 2rem; margin-bottom: 1rem }
+h1 { flex: 1; white-space: nowrap }
+
+.purse { color: var(--muted-foreground); text-align: right }
+.purse strong { color: var(--foreground); font: 600 1.7rem var(--font-heading) }

@@ -1,0 +1,30 @@
+// The game that's being played. It's kept in the browser, so a reload can't swap an urn for
+// another.
+import storage
+
+import ./rules/game { Game }
+
+const time_between_balls = 250ms
+
+live saved = storage.slot("game", Game())
+pub live current = @saved.value
+
+pub fn bring_urn() {
+  seed = Random.bytes(8).load_le64(0)
+  @saved.change(it => it.bring_urn(seed))
+}
+
+task bring_first_urn {
+  run while @current.urn is none and @current.rounds.is_empty()
+
+  bring_urn()
+}
+
+task pour {
+  run while @current.is_pouring()
+
+  loop {
+    await sleep(time_between_balls)
+    @saved.change(it => it.draw())
+  }
+}

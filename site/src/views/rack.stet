@@ -1,0 +1,67 @@
+// Balls on shelves, read like lines of text. A link joins each repeat to the ball before it, and
+// the last ball of a run carries the run's length.
+import ../rules/balls { Color, runs }
+
+// The room that one ball takes, in the drawing's units.
+pub const cell = 50
+
+// The middle of a ball's place.
+fn place(index: Int, columns: Int) -> (Int, Int) {
+  (index % columns * cell + cell / 2, index / columns * cell + cell / 2)
+}
+
+// The row as a screen reader says it, such as "3 gold, 1 blue".
+pub fn describe(row: [Color]) -> Text {
+  if row.is_empty() { return "No balls yet" }
+  runs(row).map(run => "{run.length()} {run.color.name}").join(", ")
+}
+
+// This goes inside an <svg>. `sockets` is how many places to mark, whether or not they're filled.
+pub view Rack(row: [Color], columns: Int, sockets: Int = 0) {
+  for i in 0..sockets {
+    (x, y) = place(i, columns)
+    <circle class="socket" cx={x} cy={y} r="5"/>
+  }
+  for run in runs(row) key run.start {
+    for i in run.start + 1..run.end { <Link index={i} color={run.color} columns={columns}/> }
+  }
+  for run in runs(row) key run.start {
+    for i in run.start..run.end {
+      (x, y) = place(i, columns)
+      <g class="flight" style.--x="{x}px" style.--y="{y}px">
+        <circle class="ball {run.color.name}" cx={x} cy={y} r="18"/>
+      </g>
+    }
+    if run.length() > 1 {
+      (x, y) = place(run.end - 1, columns)
+      <text key={run.end} class="run-length {run.color.name}" x={x} y={y}>"{run.length()}"</text>
+    }
+  }
+}
+
+// A link that crosses to the next shelf leaves by one edge and comes in by the other.
+view Link(index: Int, color: Color, columns: Int) {
+  (from_x, from_y) = place(index - 1, columns)
+  (x, y) = place(index, columns)
+
+  <path
+    class="repeat {color.name}"
+    d={if y == from_y { "M{from_x} {y}H{x}" } else { "M{from_x} {from_y}h{cell / 2}M0 {y}H{x}" }}
+  />
+}
+
+// The page draws this once, for all of its balls to share.
+pub view BallPaints() {
+  <svg class="paints" aria-hidden="true">
+    <radialGradient id="gold-ball" cx="0.35" cy="0.3" r="0.8">
+      <stop offset="0" stop-color="#fff0bd"/>
+      <stop offset="0.4" stop-color="#f5bd45"/>
+      <stop offset="1" stop-color="#b3741a"/>
+    </radialGradient>
+    <radialGradient id="blue-ball" cx="0.35" cy="0.3" r="0.8">
+      <stop offset="0" stop-color="#8dbdff"/>
+      <stop offset="0.35" stop-color="#2f72dc"/>
+      <stop offset="1" stop-color="#173c8c"/>
+    </radialGradient>
+  </svg>
+}
