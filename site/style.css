@@ -21,11 +21,17 @@
   --blue: #2f72dc;
 }
 
+/* A habit has one color wherever it appears, and none is the color of a ball. */
+.streaky { --habit: #ff8f85 }
+.fair { --habit: #62d6ac }
+.choppy { --habit: #c3a2ff }
+
 h1, h2, h3 { font-family: var(--font-heading); font-weight: 600; letter-spacing: 0; margin: 0 }
 h1 { font-size: clamp(1.35rem, 5vw, 2rem) }
 h2 { font-size: clamp(1.4rem, 5vw, 1.9rem); line-height: 1.15 }
 h3 { font-size: 1.25rem }
 p, dl, dd, figure { margin: 0 }
+:is(h2, section)[tabindex="-1"] { outline: none }
 
 .panel {
   display: flex;

@@ -1,6 +1,6 @@
 import ./session
+import ./views/play { Play }
 import ./views/rack { BallPaints }
-import ./views/stage { Stage }
 
 view Page() {
   <div class="page dark">
@@ -9,6 +9,6 @@ view Page() {
       <h1>"Is This Urn Streaky?"</h1>
       <p class="purse"><strong>{session.current.points.with_commas()}</strong>" points"</p>
     </header>
-    <main><Stage game={session.current}/></main>
+    <main><Play game={session.current}/></main>
   </div>
 }

@@ -3,6 +3,7 @@
 import storage
 
 import ./rules/game { Game }
+import ./rules/habit { Habit }
 
 const time_between_balls = 250ms
 
@@ -13,6 +14,10 @@ pub fn bring_urn() {
   seed = Random.bytes(8).load_le64(0)
   @saved.change(it => it.bring_urn(seed))
 }
+
+pub fn buy_handful() { @saved.change(it => it.buy_handful()) }
+
+pub fn guess(choice: Habit) { @saved.change(it => it.guess(choice)) }
 
 task bring_first_urn {
   run while @current.urn is none and @current.rounds.is_empty()

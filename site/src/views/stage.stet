@@ -8,7 +8,7 @@ import ./tally { Tally }
 pub view Stage(game: Game) {
   row = game.shown()
 
-  <section class="stage panel" aria-label="The table">
+  <section id="stage" class="stage panel" tabindex="-1" aria-label="The table">
     <p class="urn-number">"Urn {game.urn_number()}"</p>
     <svg viewBox="0 -250 500 450" role="img" aria-label={rack.describe(row)}>
       <g transform="translate(250 -220)">

@@ -1,0 +1,119 @@
+import test_tabs { css, open_tab, role, wait }
+
+import ./helpers { expect_counts_match, open_saved, open_urn, read_rack }
+import ./rules/habit { Habit }
+
+with test_tabs
+
+const buy = "See 5 more for 5 points"
+
+test "a handful costs 5 points, even on a double click, and its run carries over the shelf's end" {
+  tab = open_urn(:streaky, "GGGBGGBBBBBBGGB")
+  wait(3s)
+  tab.double_click(buy)
+  wait(3s)
+  expect read_rack(tab, ".stage") == "GGGBGGBBBBBBGGB"
+  expect tab.texts(css(".run-length")) == ["3", "2", "6", "2"]
+  expect tab.texts(css(".purse")) == ["25 points"]
+  expect tab.is_visible("Not sure? 25 balls are still inside.")
+
+  tab.click("Streaky")
+  expect tab.is_visible("You said streaky: +95 points (100 won, 5 spent)")
+  expect tab.texts(css(".purse")) == ["125 points"]
+  expect_counts_match(tab, ".stage")
+}
+
+// Eight repeats in nine pairs weigh 6,561 to 512 to 3.
+const endings: List<(Habit, Habit, Text, Text)> = [
+  (:streaky, :streaky, "Sensible and right", "You backed the favorite, streaky at 93%. Well read."),
+  (
+    :fair,
+    :streaky,
+    "Sensible, but unlucky",
+    "You backed the favorite, streaky at 93%. The balls left fair at 7%, but such things happen.",
+  ),
+  (
+    :fair,
+    :fair,
+    "Against the evidence, but lucky",
+    "The balls favored streaky at 93%, and left fair at 7%. You got away with it this time.",
+  ),
+  (
+    :streaky,
+    :fair,
+    "Against the evidence, and wrong",
+    "The balls favored streaky at 93%, and left fair at 7%. Following them would have won.",
+  ),
+  (
+    :fair,
+    :choppy,
+    "Against the evidence, and wrong",
+    "The balls favored streaky at 93%, and left choppy at <1%. Following them would have lost too.",
+  ),
+]
+
+test "the reveal tells bad luck from a bad guess" {
+  (truth, guess, title, explanation) = endings[each(0..5)]
+  tab = open_urn(truth, "GGGGGBBBBB")
+  wait(3s)
+  tab.click(guess.title)
+  expect tab.is_focused(role(:heading, "It was {truth.name}"))
+  expect tab.texts(css(".urn-label .habit")) == [truth.title]
+  expect tab.texts(css(".verdict > *")) == [title, explanation]
+}
+
+test "nothing on the screen gives a sealed habit away" {
+  var screens = Set<Text>()
+  for truth in Habit.all {
+    tab = open_urn(truth, "GGBGBBBGBG")
+    wait(3s)
+    expect tab.count(css(".urn-label .habit")) == 0
+    screens.add(tab.screen())
+    tab.close()
+  }
+
+  expect screens.size == 1
+}
+
+test "the page says why no more can be bought" {
+  tab = open_urn(:fair, "GB")
+  for _ in 0..6 {
+    expect tab.is_disabled(buy) and tab.is_disabled("Fair")
+    wait(3s)
+    tab.click(buy)
+  }
+
+  wait(3s)
+  expect tab.is_disabled(buy) and tab.is_visible("The urn is empty. Time to decide.")
+
+  tab.click("Choppy")
+  expect tab.is_visible("You said choppy: −30 points (0 won, 30 spent)")
+  tab.click("Next urn")
+  expect read_rack(tab, ".stage") == "" and tab.is_visible("Urn 2")
+  wait(3s)
+  expect tab.is_disabled(buy) and tab.is_visible("You can’t afford more. Time to decide.")
+  expect tab.is_enabled("Fair")
+}
+
+test "two tabs pour the same urn at once, and share its one guess" {
+  one = open_urn(:fair, "GGBGBBBGBG")
+  other = open_tab("/")
+  wait(3s)
+  expect read_rack(one, ".stage") == "GGBGBBBGBG" and read_rack(other, ".stage") == "GGBGBBBGBG"
+  one.click("Choppy")
+  expect other.is_visible("You said choppy: 0 points")
+}
+
+test "a saved game that's damaged or doesn't add up is replaced by a new one" {
+  tab = open_saved(each("not a game", `{"rounds": [], "points": 9000}`))
+  wait(3s)
+  expect tab.texts(css(".purse")) == ["30 points"] and tab.is_enabled("Fair")
+}
+
+test "the game goes on when the browser can't save it" {
+  tab = open_urn(:fair, "GGBGBBBGBG")
+  tab.set_storage_full(true)
+  wait(3s)
+  tab.click("Fair")
+  expect tab.texts(css(".purse")) == ["130 points"]
+}

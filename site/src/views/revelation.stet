@@ -1,0 +1,22 @@
+import ../rules/round { Round }
+import ../wording
+
+// What an urn turned out to be. `children` is the button that moves on. It goes beside the heading,
+// where the second half of a double click on a guess can't land.
+pub view Reveal(round: Round, children: view()) {
+  verdict = round.verdict()
+
+  <header>
+    <div>
+      <h2 tabindex="-1" autofocus>
+        "It was " <em class="{round.habit.name}">{round.habit.name}</em>
+      </h2>
+      <p class="payout muted">"You said {round.guess.name}: {wording.payout(round)}"</p>
+    </div>
+    children()
+  </header>
+  <div class="verdict" class.sensible={verdict.is_sensible}>
+    <h3>{verdict.title}</h3>
+    <p>{wording.explanation(round)}</p>
+  </div>
+}

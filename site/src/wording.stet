@@ -1,0 +1,49 @@
+// The page's sentences that depend on numbers.
+import ./rules/evidence
+import ./rules/habit { Habit }
+import ./rules/round { Round }
+
+// Nothing here is ever certain, so a probability isn't rounded to 0% or 100%.
+pub fn percent(probability: F64) -> Text {
+  match (probability * 100.0).round().to_int_clamped(0, 100) {
+    0 => "<1%"
+    100 => ">99%"
+    whole => "{whole}%"
+  }
+}
+
+pub fn signed(points: Int) -> Text {
+  if points > 0 { "+{points}" } else if points < 0 { "−{-points}" } else { "0" }
+}
+
+pub fn payout(round: Round) -> Text {
+  if round.spent() == 0 { return "{signed(round.points())} points" }
+  "{signed(round.points())} points ({round.winnings()} won, {round.spent()} spent)"
+}
+
+// Why the guess got its verdict.
+pub fn explanation(round: Round) -> Text { "{standing(round)} {outcome(round)}" }
+
+fn standing(round: Round) -> Text {
+  favorite = evidence.favorite(round.balls)
+  (best, yours) = (rated(favorite, round), rated(round.guess, round))
+  if round.guess == favorite { return "You backed the favorite, {best}." }
+  if round.verdict().is_sensible { return "It was a close call between {best} and {yours}." }
+  "The balls favored {best}, and left {yours}."
+}
+
+fn outcome(round: Round) -> Text {
+  has_favorite_won = round.habit == evidence.favorite(round.balls)
+  match round.verdict() {
+    :earned => "Well read."
+    :unlucky if has_favorite_won => "It could have gone either way."
+    :unlucky => "The balls left {rated(round.habit, round)}, but such things happen."
+    :lucky => "You got away with it this time."
+    :misread if has_favorite_won => "Following them would have won."
+    :misread => "Following them would have lost too."
+  }
+}
+
+fn rated(habit: Habit, round: Round) -> Text {
+  "{habit.name} at {percent(evidence.probability(habit, round.balls))}"
+}
