@@ -31,6 +31,11 @@ pub fn open_urn(habit: Habit, letters: Str, rounds: List<Round> = []) -> Browser
   )
 }
 
+// Opens the page on the reveal of the last of these rounds.
+pub fn open_after(rounds: List<Round>) -> BrowserTab {
+  open_saved(json.fill(`{"rounds": ?, "points": ?}`, rounds, points_after(rounds)))
+}
+
 fn points_after(rounds: [Round]) -> Int { 30 + rounds.sum(round => round.points()) }
 
 // The balls that are drawn inside `scope`, as letters. They're read by where they stand.

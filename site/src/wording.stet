@@ -1,4 +1,5 @@
 // The page's sentences that depend on numbers.
+import ./rules/balls { Color }
 import ./rules/evidence
 import ./rules/habit { Habit }
 import ./rules/round { Round }
@@ -46,4 +47,14 @@ fn outcome(round: Round) -> Text {
 
 fn rated(habit: Habit, round: Round) -> Text {
   "{habit.name} at {percent(evidence.probability(habit, round.balls))}"
+}
+
+// What the last of these balls added to the evidence.
+pub fn last_ball(row: [Color]) -> Text {
+  [.., before, last] = row else return "Ball 1 has nothing to repeat, so all three start level."
+  if last == before {
+    return "Ball {row.size} repeats {last.name}, so streaky gains."
+  }
+
+  "Ball {row.size} switches to {last.name}, so choppy gains."
 }

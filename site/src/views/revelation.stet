@@ -1,5 +1,6 @@
 import ../rules/round { Round }
 import ../wording
+import ./evidence_chart { EvidenceChart }
 
 // What an urn turned out to be. `children` is the button that moves on. It goes beside the heading,
 // where the second half of a double click on a guess can't land.
@@ -19,4 +20,5 @@ pub view Reveal(round: Round, children: view()) {
     <h3>{verdict.title}</h3>
     <p>{wording.explanation(round)}</p>
   </div>
+  <EvidenceChart round={round}/>
 }

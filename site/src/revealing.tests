@@ -1,0 +1,54 @@
+import test_tabs { BrowserTab, css }
+
+import ./helpers { open_after, played, read_rack }
+
+with test_tabs
+
+// Nine repeats in 14 pairs weigh 19,683 to 16,384 to 243.
+const toss_up = "GGGBBBGGGBBGGBB"
+
+fn open_toss_up() -> BrowserTab { open_after([played(toss_up, :fair, :streaky)]) }
+
+// The first four points of a habit's line, and its last.
+fn ends_of_line(tab: BrowserTab, habit: Str) -> Text {
+  text = tab.attribute(css("polyline.{habit}"), "points") else ""
+  points = text.words().list()
+  expect points.size == 15
+  "{points[..4].join(" ")} … {points[14]}"
+}
+
+test "each line follows its own habit's odds, above the balls that were shown" {
+  tab = open_toss_up()
+
+  // The first four balls weigh 1:1:1, 3:2:1, 9:4:1 and 9:8:3, and y runs down from 100%.
+  expect ends_of_line(tab, "streaky") == "3.3,66.7 10.0,50.0 16.7,35.7 23.3,55.0 … 96.7,45.8"
+  expect ends_of_line(tab, "fair") == "3.3,66.7 10.0,66.7 16.7,71.4 23.3,60.0 … 96.7,54.9"
+  expect ends_of_line(tab, "choppy") == "3.3,66.7 10.0,83.3 16.7,92.9 23.3,85.0 … 96.7,99.3"
+  expect tab.count(css("polyline.fair.truth")) == 1
+  expect read_rack(tab, ".strip", columns: 15) == toss_up
+  expect tab.attribute(css(".bought"), "x") == "66.7%"
+}
+
+test "the slider replays the evidence ball by ball" {
+  tab = open_toss_up()
+  expect tab.texts(css(".odds p"))
+    == ["Odds after 15 balls", "Streaky 54%", "Fair 45%", "Choppy 1%"]
+  expect tab.is_visible("Ball 15 repeats blue, so streaky gains.")
+
+  tab.type("Replay ball by ball", "4")
+  expect tab.texts(css(".odds .key")) == ["Streaky 45%", "Fair 40%", "Choppy 15%"]
+  expect tab.is_visible("Ball 4 switches to blue, so choppy gains.")
+  expect tab.count(css(".plot circle.fair[cx='23.3%'][cy='60.0%']")) == 1
+
+  tab.type("Replay ball by ball", "1")
+  expect tab.texts(css(".odds .key")) == ["Streaky 33%", "Fair 33%", "Choppy 33%"]
+  expect tab.is_visible("Ball 1 has nothing to repeat, so all three start level.")
+}
+
+test "pointing at a ball shows its odds until the pointer leaves" {
+  tab = open_toss_up()
+  tab.point_at(css(".chart"), tab.bounding_box(css(".chart")).width * 0.1, 40.0)
+  expect tab.is_visible("Odds after 2 balls")
+  tab.point_at(css("h1"), 5.0, 5.0)
+  expect tab.is_visible("Odds after 15 balls")
+}

@@ -1,0 +1,109 @@
+// How likely each habit was after every ball. Positions are percentages of the plot, so that it can
+// take any shape while its text and dots keep their size.
+import ../rules/balls { Color }
+import ../rules/evidence
+import ../rules/habit { Habit }
+import ../rules/round { Round }
+import ../rules/terms
+import ../wording
+import ./rack { Rack }
+
+// Balls are numbered from 1, and each has an equal share of the width.
+fn across(number: Int, count: Int) -> F64 { (F64(number) - 0.5) * 100.0 / F64(count) }
+
+fn down(probability: F64) -> F64 { 100.0 - probability * 100.0 }
+
+fn line_through(trail: [F64]) -> Text {
+  List
+    .filled_by(
+      trail.size,
+      i => "{across(i + 1, trail.size).to_fixed(1)},{down(trail[i]).to_fixed(1)}",
+    )
+    .join(" ")
+}
+
+pub view EvidenceChart(round: Round) {
+  var pinned: Int? = none
+  var hovered: Int? = none
+  live count = round.balls.size
+  live number = min(@hovered else @pinned else @count, @count)
+
+  fn ball_at(share_of_width: F64) -> Int {
+    (share_of_width * F64(@count)).ceil().to_int_clamped(1, @count)
+  }
+
+  <figure class="evidence">
+    <Odds row={round.balls[..@number]}/>
+    <div
+      class="chart"
+      on.pointermove={@hovered = ball_at(event.x / event.width)}
+      on.pointerup={@pinned = ball_at(event.x / event.width)}
+      on.pointerleave={@hovered = none}
+    >
+      <Plot round={round} number={@number}/>
+      <svg
+        class="strip"
+        viewBox="0 0 {@count * rack.cell} {rack.cell}"
+        role="img"
+        aria-label={rack.describe(round.balls)}
+      >
+        <Rack row={round.balls} columns={@count}/>
+      </svg>
+    </div>
+    <input
+      type="range"
+      aria-label="Replay ball by ball"
+      min="1"
+      max="{@count}"
+      style.--balls="{@count}"
+      value={@number}
+      on.input={(@pinned, @hovered) = (value, none)}
+    />
+    <figcaption class="muted">{wording.last_ball(round.balls[..@number])}</figcaption>
+  </figure>
+}
+
+view Odds(row: [Color]) {
+  <div class="odds">
+    <p class="muted">"Odds after {row.size.with_noun("ball", "balls")}"</p>
+    for one in Habit.all {
+      <p class="key {one.name}">
+        "{one.title} " <strong>{wording.percent(evidence.probability(one, row))}</strong>
+      </p>
+    }
+  </div>
+}
+
+view Plot(round: Round, number: Int) {
+  x = across(number, round.balls.size)
+
+  <svg class="plot" role="img" aria-label="The odds of each habit after every ball">
+    <Backdrop count={round.balls.size}/>
+    <line class="cursor" x1="{x}%" x2="{x}%" y2="100%"/>
+    <svg viewBox="0 0 100 100" preserveAspectRatio="none">
+      for one in Habit.all {
+        <polyline
+          class="{one.name}"
+          class.truth={one == round.habit}
+          points={line_through(evidence.trail(one, round.balls))}
+        />
+      }
+    </svg>
+    for one in Habit.all {
+      y = down(evidence.probability(one, round.balls[..number]))
+      <circle class="{one.name}" cx="{x.to_fixed(1)}%" cy="{y.to_fixed(1)}%" r="6"/>
+    }
+  </svg>
+}
+
+view Backdrop(count: Int) {
+  if count > terms.free_balls {
+    edge = F64(terms.free_balls * 100) / F64(count)
+    <rect class="bought" x="{edge.to_fixed(1)}%" width="{100.0 - edge}%" height="100%"/>
+    <text x="{edge}%" y="-5">"bought"</text>
+  }
+  for level in [0, 50, 100] {
+    <line x2="100%" y1="{100 - level}%" y2="{100 - level}%"/>
+    <text class="level" x="-6" y="{100 - level}%">"{level}%"</text>
+  }
+}
