@@ -52,3 +52,11 @@ test "pointing at a ball shows its odds until the pointer leaves" {
   tab.point_at(css("h1"), 5.0, 5.0)
   expect tab.is_visible("Odds after 15 balls")
 }
+
+test "a streak is set against what a fair urn does" {
+  // Of the 1,024 rows of ten, 476 have a run of four or more.
+  tab = open_after([played("GBGGGGBBGB", :fair, :streaky)])
+  expect tab.texts(css(".streak-note"))
+    == ["In 10 balls, a fair urn makes a run of 4 or longer 46% of the time."]
+  expect open_after([played("GBGGBGBBGB", :fair, :fair)]).count(css(".streak-note")) == 0
+}

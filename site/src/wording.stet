@@ -3,6 +3,7 @@ import ./rules/balls { Color }
 import ./rules/evidence
 import ./rules/habit { Habit }
 import ./rules/round { Round }
+import ./rules/streaks
 
 // Nothing here is ever certain, so a probability isn't rounded to 0% or 100%.
 pub fn percent(probability: F64) -> Text {
@@ -57,4 +58,12 @@ pub fn last_ball(row: [Color]) -> Text {
   }
 
   "Ball {row.size} switches to {last.name}, so choppy gains."
+}
+
+// Puts the longest run in perspective, if it's long enough to have looked like a streak.
+pub fn streak_note(row: [Color]) -> Text? {
+  longest = balls.longest_run(row)
+  if longest < 3 { return none }
+  chance = percent(streaks.chance_of_run(longest, row.size))
+  "In {row.size} balls, a fair urn makes a run of {longest} or longer {chance} of the time."
 }
