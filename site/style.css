@@ -44,6 +44,16 @@ p, dl, dd, figure { margin: 0 }
   background: var(--card);
 }
 
+/* A sensible guess is framed in solid blue, and one against the evidence in dashed orange. */
+.verdict {
+  --tone: #f0a860;
+  padding: 0.7rem 1rem;
+  border: 1px dashed color-mix(in srgb, var(--tone) 70%, transparent);
+  border-radius: var(--radius);
+  background: color-mix(in srgb, var(--tone) 9%, transparent);
+}
+.verdict.sensible { --tone: #7fc4e8; border-style: solid }
+
 @media (prefers-reduced-motion: reduce) {
   * { animation: none !important; transition: none !important }
 }

@@ -3,5 +3,12 @@
 header { display: flex; flex-wrap: wrap; align-items: center; gap: 0.25rem 2rem; margin-bottom: 1rem }
 h1 { flex: 1; white-space: nowrap }
 
-.purse { color: var(--muted-foreground); text-align: right }
+.purse { min-width: 6rem; color: var(--muted-foreground); text-align: right }
 .purse strong { color: var(--foreground); font: 600 1.7rem var(--font-heading) }
+
+main :global([role="tabpanel"]) { margin: 0; padding: 0 }
+
+@media (max-width: 48rem) {
+  header { column-gap: 0.5rem; margin-bottom: 0.6rem }
+  .screens { order: 1; width: 100% }
+}

@@ -1,14 +1,50 @@
+import widgets/dialog
+import widgets/tabs
+
 import ./session
 import ./views/play { Play }
 import ./views/rack { BallPaints }
+import ./views/review { Review }
+
+table Screen | title: Str {
+  play       | "Play"
+  review     | "Review"
+}
+
+var screen = Screen.play
+
+fn start_over() {
+  session.start_over()
+  @screen = :play
+}
 
 view Page() {
+  game = session.current
+
   <div class="page dark">
     <BallPaints/>
     <header>
       <h1>"Is This Urn Streaky?"</h1>
-      <p class="purse"><strong>{session.current.points.with_commas()}</strong>" points"</p>
+      <tabs.Tabs
+        id="screens"
+        class="screens"
+        aria-label="Screens"
+        items={Screen.all}
+        selected={@screen}
+        on.select={@screen = value}
+      >
+        view label(item) { {item.title} }
+      </tabs.Tabs>
+      <p class="purse"><strong>{game.points.with_commas()}</strong>" points"</p>
     </header>
-    <main><Play game={session.current}/></main>
+    <main>
+      <tabs.Panel id="screens">
+        match @screen {
+          :play => <Play game={game}/>
+          :review => <Review rounds={game.rounds} on.start_over={start_over()}/>
+        }
+      </tabs.Panel>
+    </main>
+    <dialog.ConfirmDialog/>
   </div>
 }

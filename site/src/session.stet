@@ -19,6 +19,8 @@ pub fn buy_handful() { @saved.change(it => it.buy_handful()) }
 
 pub fn guess(choice: Habit) { @saved.change(it => it.guess(choice)) }
 
+pub fn start_over() { @saved.set(Game()) }
+
 task bring_first_urn {
   run while @current.urn is none and @current.rounds.is_empty()
 

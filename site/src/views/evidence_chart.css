@@ -8,7 +8,6 @@
 .chart { display: grid; flex: 1; grid-template-rows: minmax(11rem, 1fr) auto; gap: 0.4rem; margin: 1rem 0 0 var(--axis); cursor: crosshair; touch-action: pan-y }
 svg { overflow: visible }
 .plot { width: 100%; height: 100% }
-.strip { width: 100% }
 
 line { stroke: var(--border) }
 .cursor { stroke: var(--muted-foreground); stroke-dasharray: 2 4 }

@@ -6,7 +6,7 @@ import ../rules/habit { Habit }
 import ../rules/round { Round }
 import ../rules/terms
 import ../wording
-import ./rack { Rack }
+import ./rack { Strip }
 
 // Balls are numbered from 1, and each has an equal share of the width.
 fn across(number: Int, count: Int) -> F64 { (F64(number) - 0.5) * 100.0 / F64(count) }
@@ -41,14 +41,7 @@ pub view EvidenceChart(round: Round) {
       on.pointerleave={@hovered = none}
     >
       <Plot round={round} number={@number}/>
-      <svg
-        class="strip"
-        viewBox="0 0 {@count * rack.cell} {rack.cell}"
-        role="img"
-        aria-label={rack.describe(round.balls)}
-      >
-        <Rack row={round.balls} columns={@count}/>
-      </svg>
+      <Strip row={round.balls} columns={@count}/>
     </div>
     <input
       type="range"

@@ -1,4 +1,5 @@
 .paints { position: absolute; width: 0; height: 0 }
+.strip { display: block; width: 100% }
 
 .socket { fill: var(--border) }
 

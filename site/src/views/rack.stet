@@ -39,6 +39,18 @@ pub view Rack(row: [Color], columns: Int, sockets: Int = 0) {
   }
 }
 
+// A rack as a picture of its own, which fills the width that it's given.
+pub view Strip(row: [Color], columns: Int) {
+  <svg
+    class="strip"
+    viewBox="0 0 {columns * cell} {row.size.ceil_div(columns) * cell}"
+    role="img"
+    aria-label={describe(row)}
+  >
+    <Rack row={row} columns={columns}/>
+  </svg>
+}
+
 // A link that crosses to the next shelf leaves by one edge and comes in by the other.
 view Link(index: Int, color: Color, columns: Int) {
   (from_x, from_y) = place(index - 1, columns)

@@ -1,0 +1,68 @@
+import test_tabs { BrowserTab, css, role, wait }
+
+import ./helpers { open_after, open_urn, played, read_rack }
+
+with test_tabs
+
+const two_runs = "GGGGGBBBBB"
+
+// Each verdict comes up a different number of times.
+fn open_review() -> BrowserTab {
+  tab = open_after(
+    List.filled(1, played("GBGBGBGBGBGGBGB", :choppy, :choppy))
+      + List.filled(2, played(two_runs, :fair, :streaky))
+      + List.filled(3, played(two_runs, :fair, :fair))
+      + List.filled(4, played(two_runs, :streaky, :choppy))
+  )
+  tab.click("Review")
+  tab
+}
+
+test "the review counts each kind of guess" {
+  tab = open_review()
+  expect tab.texts(css(".verdicts dt, .verdicts dd")) == [
+    "Sensible and right", "1", "Sensible, but unlucky", "2",
+    "Against the evidence, but lucky", "3", "Against the evidence, and wrong", "4",
+  ]
+  expect tab.has_text(css(".summary"), "You got 4 of 10 right, and spent 5 points on extra balls.")
+  expect tab.has_text(css(".summary"), "Backing the favorite every time would have got 5 right.")
+}
+
+test "the urns are listed newest first" {
+  tab = open_review()
+  expect tab.texts(css("tbody tr:nth-child(9) td"))
+    == ["Replay urn 2", "5 5", "Streaky", "Fair", "Sensible, but unlucky", "0"]
+  expect tab.texts(css("tbody tr:nth-child(10) td:last-child")) == ["+95"]
+  expect read_rack(tab, "tbody tr:nth-child(10)", columns: 20) == "GBGBGBGBGBGGBGB"
+}
+
+test "an old urn's reveal can be opened again" {
+  tab = open_review()
+  tab.click("Replay urn 2")
+  expect tab.texts(css("dialog h2, dialog h3")) == ["It was fair", "Sensible, but unlucky"]
+  tab.click("Close")
+  tab.click("Replay urn 1")
+  expect tab.is_visible("Odds after 15 balls")
+  tab.press("escape")
+  expect tab.count(role(:dialog)) == 0
+}
+
+test "the review says nothing of a sealed urn, which waits on the table" {
+  tab = open_urn(:fair, two_runs)
+  tab.click("Review")
+  wait(3s)
+  expect tab.is_visible("Name your first urn’s habit, and your guess will be reviewed here.")
+  tab.click("Play")
+  expect read_rack(tab, ".stage") == two_runs
+}
+
+test "starting over asks first" {
+  tab = open_review()
+  tab.click("Start over")
+  tab.click("Cancel")
+  expect tab.texts(css(".purse")) == ["425 points"]
+  tab.click("Start over")
+  tab.click("Erase")
+  wait(3s)
+  expect tab.texts(css(".purse, .urn-number")) == ["30 points", "Urn 1"] and tab.is_enabled("Fair")
+}

@@ -1,0 +1,66 @@
+// The table of opened urns. Choosing one shows its reveal again.
+import fields
+import extra/data_table
+import widgets/dialog
+
+import ../rules/round { Round }
+import ../rules/terms
+import ../wording
+import ./rack { Strip }
+import ./revelation { Reveal }
+
+const rows_on_first_page = data_table.Query {}.page_size
+
+pub data Entry { number: Int, guess: Text, habit: Text, verdict: Text, points: Int }
+pub Entry is fields.Fields
+
+fn Entry.new(number: Int, round: Round) -> Entry {
+  Entry {
+    number,
+    guess: round.guess.title,
+    habit: round.habit.title,
+    verdict: round.verdict().title,
+    points: round.points(),
+  }
+}
+
+pub view Ledger(rounds: List<Round>) {
+  var replayed: Int? = none
+  live entries = List.filled_by(rounds.size, i => Entry(i + 1, rounds[i]))
+  live columns = [
+    data_table.column("number", "Urn"),
+    data_table.column("balls", "Balls", sortable: false, has_data: false),
+    data_table.column("guess", "You said"),
+    data_table.column("habit", "It was"),
+    data_table.column("verdict", "Verdict"),
+    data_table.column("points", "Points", numeric: true),
+  ]
+  live table =
+    data_table.table(@entries, entry => "{entry.number}", @columns, default_sort: "-number")
+
+  <data_table.Table table={@table} label="Your urns">
+    view cell(entry, field) {
+      round = rounds.get(entry.number - 1) else return
+      match field {
+        "number" => <button class="link" on.click={@replayed = entry.number}>
+          "Replay urn {entry.number}"
+        </button>
+        "balls" => <div class="seen"><Strip row={round.balls} columns={terms.most_balls / 2}/></div>
+        "guess" => <span class="habit {round.guess.name}">{entry.guess}</span>
+        "habit" => <span class="habit {round.habit.name}">{entry.habit}</span>
+        "verdict" => <span class="verdict" class.sensible={round.verdict().is_sensible}>
+          {entry.verdict}
+        </span>
+        else => "{wording.signed(entry.points)}"
+      }
+    }
+  </data_table.Table>
+  if rounds.size > rows_on_first_page { <data_table.Footer table={@table}/> }
+  if @replayed is some(number) and rounds.get(number - 1) is some(round) {
+    <dialog.Dialog class="replay" aria-label="Urn {number}" on.close={@replayed = none}>
+      <div class="panel">
+        <Reveal round={round}><button on.click={@replayed = none}>"Close"</button></Reveal>
+      </div>
+    </dialog.Dialog>
+  }
+}

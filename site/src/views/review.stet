@@ -1,0 +1,52 @@
+// Every urn so far, with good judgment told apart from good luck.
+import widgets/dialog
+
+import ../rules/evidence
+import ../rules/round { Round, Verdict }
+import ./ledger { Ledger }
+
+pub view Review(rounds: List<Round>, on.start_over) {
+  <section class="panel">
+    <h2>"Judgment or luck?"</h2>
+    if rounds.is_empty() {
+      <p class="muted">"Name your first urn’s habit, and your guess will be reviewed here."</p>
+    } else {
+      <p class="summary muted">{summary(rounds)}</p>
+      <dl class="verdicts">
+        for verdict in Verdict.all {
+          <div class="verdict" class.sensible={verdict.is_sensible}>
+            <dt>{verdict.title}</dt>
+            <dd>"{rounds.count(round => round.verdict() == verdict)}"</dd>
+          </div>
+        }
+      </dl>
+      <Ledger rounds={rounds}/>
+      <footer>
+        <p class="muted">
+          "A guess is sensible if the balls you saw made it the favorite, or at least three "
+          "quarters as likely as the favorite. What the urn turned out to be plays no part."
+        </p>
+        <button on.click={if await confirm_start_over() { await on.start_over() }}>
+          "Start over"
+        </button>
+      </footer>
+    }
+  </section>
+}
+
+fn confirm_start_over() -> Bool {
+  await dialog.confirm(
+    "Start over?",
+    detail: "Your points and all your urns will be erased.",
+    accept: "Erase",
+    is_destructive: true,
+  )
+}
+
+fn summary(rounds: [Round]) -> Text {
+  right = rounds.count(round => round.is_right())
+  spent = rounds.sum(round => round.spent())
+  by_the_book = rounds.count(round => evidence.favorite(round.balls) == round.habit)
+  "You got {right} of {rounds.size} right, and spent {spent} points on extra balls. "
+    + "Backing the favorite every time would have got {by_the_book} right."
+}
