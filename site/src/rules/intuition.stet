@@ -1,0 +1,56 @@
+// What the player's guesses say about their idea of fairness, and a row of balls to match it.
+import random { Rng }
+
+import ./balls { Color, pairs, repeats }
+import ./habit { Habit }
+import ./round { Round }
+
+pub const urns_needed = 10
+pub const row_size = 100
+
+// The share of pairs that were repeats, across all the urns that got this guess.
+pub fn repeat_rate(rounds: [Round], guess: Habit) -> F64? {
+  chosen = rounds.filter(round => round.guess == guess)
+  if chosen.is_empty() { return none }
+  F64(chosen.sum(round => repeats(round.balls))) / F64(chosen.sum(round => pairs(round.balls)))
+}
+
+// The repeat rate that looks fair to this player. If they've called nothing fair, it's halfway
+// between what they call choppy and what they call streaky, with the ends of the scale standing in
+// for a guess that they never made.
+pub fn fair_rate(rounds: [Round]) -> F64 {
+  if repeat_rate(rounds, :fair) is some(rate) { return rate }
+  ((repeat_rate(rounds, :choppy) else 0.0) + (repeat_rate(rounds, :streaky) else 1.0)) / 2.0
+}
+
+// A row with exactly this many repeats. Every way of placing them is equally likely.
+fn row_with(wanted: Int, edit rng: Rng) -> List<Color> {
+  require 0 <= wanted < row_size
+  claim result.size == row_size and repeats(result) == wanted
+
+  var row = Habit.fair.draw(1, edit rng), owed = wanted
+  for i in 1..row_size {
+    invariant row.size == i and 0 <= owed <= row_size - i and repeats(row) + owed == wanted
+
+    last = row[i - 1]
+    if rng.below(row_size - i) < owed {
+      row.push(last)
+      owed -= 1
+    } else {
+      row.push(last.other())
+    }
+  }
+
+  row
+}
+
+// Two rows to set side by side, in an order that gives nothing away.
+pub data Lineup { imagined: List<Color>, fair: List<Color>, is_fair_first: Bool }
+
+// The fair row is the first one drawn. Picking a nicely streaky one would make it unfair.
+pub fn Lineup.new(rounds: [Round], seed: u64) -> Lineup {
+  var rng = random.new(seed)
+  fair = Habit.fair.draw(row_size, edit rng)
+  wanted = (fair_rate(rounds) * F64(row_size - 1)).round().to_int() else panic("a rate is finite")
+  Lineup { imagined: row_with(wanted, edit rng), fair, is_fair_first: rng.chance(0.5) }
+}

@@ -1,0 +1,45 @@
+import ./helpers { row }
+
+// The real habit is the same in all of these, since only the guess should count.
+fn called(guess: Habit, letters: Str) -> Round {
+  Round { habit: :streaky, balls: row(letters), guess }
+}
+
+test "the idea of fair pools the pairs of the urns that were called fair" (seed: u64) {
+  rounds = [
+    called(:fair, "GGBGBGBGBG"), called(:streaky, "GGGGGBBBBB"), called(:fair, "GGBBGGBBGGBBGGB"),
+  ]
+  expect fair_rate(rounds) == 8.0 / 23.0
+  expect repeats(Lineup(rounds, seed).imagined) == 34
+}
+
+test "someone who calls nothing fair still has an idea of it" {
+  (streaky, choppy) = (called(:streaky, "GGGGBBBBGGGGBBBBG"), called(:choppy, "GGBBGBGBGBGBGBGBG"))
+  expect fair_rate([streaky, choppy]) == (0.75 + 0.125) / 2.0
+  expect fair_rate([streaky]) == 0.375
+  expect fair_rate([choppy]) == 0.5625
+}
+
+test "the oddest ideas get their row, and don't touch the fair one" (seed: u64) {
+  solid = Lineup([called(:fair, "GGGGGGGGGG")], seed)
+  striped = Lineup([called(:fair, "GBGBGBGBGB")], seed)
+  expect (repeats(solid.imagined), repeats(striped.imagined)) == (99, 0)
+  expect solid.fair == striped.fair
+}
+
+// Each bound is about four standard deviations.
+test "the fair row has a coin's mean and spread, and comes first half the time" {
+  lineups = List.filled_by(1000, seed => Lineup([called(:fair, "GBGBGBGBGB")], u64(seed)))
+  errors = lineups.map(lineup => F64(repeats(lineup.fair)) - 49.5)
+  expect (errors.sum() / 1000.0).abs() < 0.65
+  expect (errors.sum(error => error * error) / 1000.0 - 24.75).abs() < 4.5
+  expect (lineups.count(lineup => lineup.is_fair_first) - 500).abs() < 65
+}
+
+test "the imagined row spreads its repeats evenly" {
+  var rng = random.new(1)
+  rows = List.filled_by(1000, _ => row_with(33, edit rng))
+  for i in [1, 50, 99] {
+    expect (rows.count(drawn => drawn[i] == drawn[i - 1]) - 333).abs() < 60
+  }
+}
