@@ -8,12 +8,13 @@
   --font-heading: "Iowan Old Style", "Palatino Linotype", Palatino, Georgia, serif;
   --radius: 12px;
 
-  --background: #11141f;
-  --card: #1a1f2e;
-  --popover: #1a1f2e;
+  /* The page is always dark, but the build checks contrast on a light one too. */
+  --background: light-dark(white, #11141f);
+  --card: light-dark(white, #1a1f2e);
+  --popover: light-dark(white, #1a1f2e);
   --border: #2f374d;
-  --foreground: #f3ede2;
-  --muted-foreground: #aeb4c6;
+  --foreground: light-dark(black, #f3ede2);
+  --muted-foreground: light-dark(#555, #aeb4c6);
   --primary: #f3dfb8;
   --primary-foreground: #11141f;
 
