@@ -2,6 +2,7 @@ import widgets/dialog
 import widgets/tabs
 
 import ./session
+import ./views/mirror { Mirror }
 import ./views/play { Play }
 import ./views/rack { BallPaints }
 import ./views/review { Review }
@@ -9,6 +10,7 @@ import ./views/review { Review }
 table Screen | title: Str {
   play       | "Play"
   review     | "Review"
+  mirror     | "Mirror"
 }
 
 var screen = Screen.play
@@ -42,6 +44,7 @@ view Page() {
         match @screen {
           :play => <Play game={game}/>
           :review => <Review rounds={game.rounds} on.start_over={start_over()}/>
+          :mirror => <Mirror rounds={game.rounds}/>
         }
       </tabs.Panel>
     </main>

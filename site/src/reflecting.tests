@@ -1,0 +1,63 @@
+import test_tabs { BrowserTab, css }
+
+import ./helpers { expect_counts_match, open_after, played, read_rack }
+import ./rules/round { Round }
+
+with test_tabs
+
+fn open_mirror(rounds: List<Round>) -> BrowserTab {
+  tab = open_after(rounds)
+  tab.click("Mirror")
+  tab
+}
+
+// This player calls three repeats in nine fair, and five in nine streaky.
+fn wary_of_streaks() -> List<Round> {
+  List.filled(6, played("GGBBGGBGBG", :choppy, :fair))
+    + List.filled(4, played("GGGBBBGGBG", :fair, :streaky))
+}
+
+test "the mirror waits for ten urns" {
+  tab = open_mirror(wary_of_streaks()[..9])
+  expect tab.has_text(css("main"), "Open 1 more urn,") and tab.count(css(".candidate")) == 0
+}
+
+test "each deal hides which row is which, and then names them rightly" {
+  tab = open_mirror(wary_of_streaks())
+  var outcomes = Set<Bool>()
+  for _ in 0..14 {
+    expect tab.texts(css(".candidate h3")) == ["A", "B"] and tab.count(css(".tally")) == 0
+    tab.click("A is the fair one")
+    is_right = tab.is_visible("A: Truly fair")
+    outcomes.add(is_right)
+    expect tab.is_visible(
+      if is_right { "You spotted the fair one" } else { "You picked your own reflection" }
+    )
+
+    (fair, yours) = if is_right { (0, 1) } else { (1, 0) }
+    repeats = tab.texts(css(".tally div:first-child dd"))
+    expect repeats[yours] == "33"
+    expect tab.has_text(
+      css("main"),
+      "Your idea of fair made 33 repeats, and the coin made {repeats[fair]}.",
+    )
+    tab.click("Deal another pair")
+  }
+
+  expect outcomes.size == 2
+}
+
+test "a pick leaves the balls as they were, and the tallies and bars match them" {
+  tab = open_mirror(wary_of_streaks())
+  scope = ".candidate:nth-child({each(1, 2)})"
+  letters = read_rack(tab, scope, columns: 20)
+  tab.click("B is the fair one")
+  expect letters.size == 100 and read_rack(tab, scope, columns: 20) == letters
+  expect_counts_match(tab, scope, columns: 20)
+
+  spaced = letters.replace("GB", "G B").replace("BG", "B G")
+  runs = spaced.words().list()
+  bars = List.filled_by(6, i => runs.count(run => run.size == i + 1))
+    + [runs.count(run => run.size >= 7)]
+  expect tab.texts(css("{scope} .run-bars dd")) == bars.map(count => "{count}")
+}

@@ -1,0 +1,99 @@
+// The player's idea of fairness, beside the real thing.
+import ../rules/balls { Color, repeats }
+import ../rules/intuition { Lineup }
+import ../rules/round { Round }
+import ./rack { Strip }
+import ./run_bars { RunBars }
+import ./tally { Tally }
+
+pub view Mirror(rounds: List<Round>) {
+  var deal_number = 1
+  live missing = intuition.urns_needed - rounds.size
+
+  if @missing > 0 {
+    <section class="panel">
+      <h2>"What does fair look like to you?"</h2>
+      <p class="muted">
+        "Open {@missing.with_noun("more urn", "more urns")}, and the mirror will turn your guesses "
+        "into a row of balls, and set it beside a truly fair one."
+      </p>
+      <progress
+        aria-label="Urns opened"
+        max="{intuition.urns_needed}"
+        value="{rounds.size}"
+      ></progress>
+    </section>
+  } else {
+    <Deal key={@deal_number} rounds={rounds} on.again={@deal_number += 1}/>
+  }
+}
+
+// The rows have no names or tallies until the player has picked one.
+view Deal(rounds: List<Round>, on.again) {
+  var seed = Random.bytes(8).load_le64(0)
+  var has_picked_fair: Bool? = none
+  live lineup = Lineup(rounds, @seed)
+
+  fn pick(is_fair: Bool) {
+    @has_picked_fair = is_fair
+    Window.focus("deal-title")
+  }
+
+  <section class="panel">
+    <header>
+      <div>
+        <h2 id="deal-title" tabindex="-1">{title(@has_picked_fair)}</h2>
+        <p class="muted">
+          if @has_picked_fair is none {
+            "One is a hundred coin tosses. The other was made to match your idea of fair."
+          } else {
+            {comparison(@lineup)}
+          }
+        </p>
+      </div>
+      if @has_picked_fair is not none { <button on.click={on.again()}>"Deal another pair"</button> }
+    </header>
+    <div class="pair">
+      for i, letter in ["A", "B"] key i {
+        is_fair = (i == 0) == @lineup.is_fair_first
+        <Candidate
+          letter={letter}
+          row={if is_fair { @lineup.fair } else { @lineup.imagined }}
+          name={if @has_picked_fair is none { none } else { row_name(is_fair) }}
+          on.pick={pick(is_fair)}
+        />
+      }
+    </div>
+  </section>
+}
+
+table title(has_picked_fair: Bool?) -> Str {
+  none        => "Which of these is truly fair?"
+  some(true)  => "You spotted the fair one"
+  some(false) => "You picked your own reflection"
+}
+
+table row_name(is_fair: Bool) -> Str {
+  true  => "Truly fair"
+  false => "Your idea of fair"
+}
+
+fn comparison(lineup: Lineup) -> Text {
+  "Your idea of fair made {repeats(lineup.imagined)} repeats, and the coin made {repeats(lineup.fair)}. "
+    + "About 19 times in 20, a coin makes 40 to 59."
+}
+
+view Candidate(letter: Str, row: [Color], name: Str?, on.pick) {
+  <div class="candidate">
+    <h3>
+      if name is some(known) { "{letter}: {known}" } else { {letter} }
+    </h3>
+    <Strip row={row} columns={20}/>
+    if name is none {
+      <button class="primary" on.click={on.pick()}>"{letter} is the fair one"</button>
+    } else {
+      <Tally row={row}/>
+      <RunBars row={row}/>
+    }
+  </div>
+}
