@@ -61,3 +61,22 @@ test "a pick leaves the balls as they were, and the tallies and bars match them"
     + [runs.count(run => run.size >= 7)]
   expect tab.texts(css("{scope} .run-bars dd")) == bars.map(count => "{count}")
 }
+
+test "the map places each urn by its repeat rate and guess, in the color of its habit" {
+  tab = open_mirror(wary_of_streaks())
+  tab.click("A is the fair one")
+  expect tab.is_visible("To you, fair repeats 33% of the time")
+  expect tab.has_text(css(".reading"), "Your rate comes from the 6 urns you called fair.")
+  expect tab.attribute(css(".yours"), "x1") == "33%"
+  expect tab.count(css(".guess-map circle.choppy[cx='33.3%']")) == 6
+  expect tab.count(css(".guess-map circle.fair[cx='55.6%']")) == 4
+  lane = tab.attribute(css(".lane", text: "streaky"), "y") else ""
+  expect tab.count(css(".guess-map circle.fair[cy='{lane}']")) == 1
+}
+
+test "someone who calls everything streaky gets a mirror too" {
+  tab = open_mirror(List.filled(10, played("GGGGGBBBBB", :streaky, :streaky)))
+  tab.click("B is the fair one")
+  expect tab.is_visible("To you, fair repeats 44% of the time")
+  expect tab.has_text(css(".reading"), "You haven’t called an urn fair yet")
+}

@@ -5,9 +5,11 @@ import ./rules/habit { Habit }
 import ./rules/round { Round }
 import ./rules/streaks
 
+fn whole_percent(share: F64) -> Int { (share * 100.0).round().to_int_clamped(0, 100) }
+
 // Nothing here is ever certain, so a probability isn't rounded to 0% or 100%.
 pub fn percent(probability: F64) -> Text {
-  match (probability * 100.0).round().to_int_clamped(0, 100) {
+  match whole_percent(probability) {
     0 => "<1%"
     100 => ">99%"
     whole => "{whole}%"
@@ -66,4 +68,27 @@ pub fn streak_note(row: [Color]) -> Text? {
   if longest < 3 { return none }
   chance = percent(streaks.chance_of_run(longest, row.size))
   "In {row.size} balls, a fair urn makes a run of {longest} or longer {chance} of the time."
+}
+
+// Unlike a probability, a rate that was observed can be 0% or 100%.
+pub fn rate(share: F64) -> Text { "{whole_percent(share)}%" }
+
+// How the player's idea of fair differs from the real thing, as the end of a sentence.
+pub fn leaning(fair_rate: F64) -> Str {
+  match whole_percent(fair_rate) {
+    0..=44 => "real randomness is streakier than you expect. Most people lean your way."
+    45..=55 => "you’re close. Most people expect fewer streaks than chance really makes."
+    else => "you allow more streaks than chance makes. Most people lean the other way."
+  }
+}
+
+// What the estimate of the player's idea of fair rests on.
+pub fn basis(rounds: [Round]) -> Text {
+  count = rounds.count(round => round.guess == :fair)
+  if count == 0 {
+    return "You haven’t called an urn fair yet, so this is a rough reading from your other guesses."
+  }
+
+  "Your rate comes from the {count.with_noun("urn", "urns")} you called fair. "
+    + "The more you play, the better the likeness."
 }

@@ -8,3 +8,9 @@ test "a toss-up is explained as one" {
   expect explanation(round)
     == "It was a close call between streaky at 54% and fair at 45%. It could have gone either way."
 }
+
+test "a rate within five points of a half is close" {
+  expect leaning(0.44).contains("streakier than you expect")
+  expect leaning(0.45).contains("you’re close") and leaning(0.55).contains("you’re close")
+  expect leaning(0.56).contains("you allow more streaks")
+}

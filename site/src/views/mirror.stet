@@ -2,6 +2,7 @@
 import ../rules/balls { Color, repeats }
 import ../rules/intuition { Lineup }
 import ../rules/round { Round }
+import ./guess_map { GuessMap }
 import ./rack { Strip }
 import ./run_bars { RunBars }
 import ./tally { Tally }
@@ -65,6 +66,7 @@ view Deal(rounds: List<Round>, on.again) {
       }
     </div>
   </section>
+  if @has_picked_fair is not none { <GuessMap rounds={rounds}/> }
 }
 
 table title(has_picked_fair: Bool?) -> Str {
