@@ -1,6 +1,6 @@
 @import "stet/look";
 
-@palette { color: #f0c987 }
+@palette { color: #f0c987; gray: cool }
 
 :root {
   color-scheme: dark;
@@ -20,6 +20,8 @@
 
   --gold: #f5bd45;
   --blue: #2f72dc;
+  --sensible: #7fc4e8;
+  --against: #f0a860;
 }
 
 /* A habit has one color wherever it appears, and none is the color of a ball. */
@@ -47,13 +49,13 @@ p, dl, dd, figure { margin: 0 }
 
 /* A sensible guess is framed in solid blue, and one against the evidence in dashed orange. */
 .verdict {
-  --tone: #f0a860;
+  --tone: var(--against);
   padding: 0.7rem 1rem;
   border: 1px dashed color-mix(in srgb, var(--tone) 70%, transparent);
   border-radius: var(--radius);
   background: color-mix(in srgb, var(--tone) 9%, transparent);
 }
-.verdict.sensible { --tone: #7fc4e8; border-style: solid }
+.verdict.sensible { --tone: var(--sensible); border-style: solid }
 
 @media (prefers-reduced-motion: reduce) {
   * { animation: none !important; transition: none !important }

@@ -1,6 +1,9 @@
 import widgets/dialog
 import widgets/tabs
+import widgets/toasts
+import widgets/tooltips
 
+import ./rules/intuition
 import ./session
 import ./views/mirror { Mirror }
 import ./views/play { Play }
@@ -18,6 +21,12 @@ var screen = Screen.play
 fn start_over() {
   session.start_over()
   @screen = :play
+}
+
+task announce_mirror {
+  run while session.current.rounds.size == intuition.urns_needed and session.current.urn is none
+
+  if await toasts.show_with_button("Your mirror is ready.", "Take a look") { @screen = :mirror }
 }
 
 view Page() {
@@ -42,12 +51,14 @@ view Page() {
     <main>
       <tabs.Panel id="screens">
         match @screen {
-          :play => <Play game={game}/>
+          :play => <Play game={game} on.look_in_mirror={@screen = :mirror}/>
           :review => <Review rounds={game.rounds} on.start_over={start_over()}/>
           :mirror => <Mirror rounds={game.rounds}/>
         }
       </tabs.Panel>
     </main>
     <dialog.ConfirmDialog/>
+    <toasts.ToastList/>
+    <tooltips.Tooltips/>
   </div>
 }

@@ -1,6 +1,6 @@
-import test_tabs { BrowserTab, css }
+import test_tabs { BrowserTab, css, wait }
 
-import ./helpers { expect_counts_match, open_after, played, read_rack }
+import ./helpers { expect_counts_match, open_after, open_urn, played, read_rack }
 import ./rules/round { Round }
 
 with test_tabs
@@ -79,4 +79,20 @@ test "someone who calls everything streaky gets a mirror too" {
   tab.click("B is the fair one")
   expect tab.is_visible("To you, fair repeats 44% of the time")
   expect tab.has_text(css(".reading"), "You haven’t called an urn fair yet")
+}
+
+test "the tenth guess opens the way to the mirror" {
+  tab = open_urn(:fair, "GGGGGBBBBB", rounds: wary_of_streaks()[..9])
+  wait(3s)
+  expect tab.is_visible("In 1 more urn, meet your own idea of fairness.")
+  tab.click("Streaky")
+  tab.click(each("Take a look", "Meet your idea of fairness"))
+  expect tab.is_visible("Which of these is truly fair?")
+}
+
+test "the mantel holds the latest ten urns" {
+  tab = open_after(wary_of_streaks() + [played("GGGGGBBBBB", :fair, :streaky)])
+  expect tab.name_of(css(".mantel svg:first-child")) == "Urn 2: Against the evidence, and wrong"
+  expect tab.name_of(css(".mantel svg:last-child")) == "Urn 11: Sensible, but unlucky"
+  expect tab.count(css(".mantel .sensible")) == 1
 }

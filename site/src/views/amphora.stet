@@ -1,6 +1,6 @@
 import ../rules/habit { Habit }
 
-const body = "M-30 8C-20 24-20 36-30 46C-64 54-80 72-78 98C-76 134-40 164-18 178C-18 186-28 190-38 192V200H38V192C28 190 18 186 18 178C40 164 76 134 78 98C80 72 64 54 30 46C20 36 20 24 30 8Z"
+pub const body = "M-30 8C-20 24-20 36-30 46C-64 54-80 72-78 98C-76 134-40 164-18 178C-18 186-28 190-38 192V200H38V192C28 190 18 186 18 178C40 164 76 134 78 98C80 72 64 54 30 46C20 36 20 24 30 8Z"
 
 // The urn, 200 units tall with its mouth at the origin. Its label is sealed until `habit` is known.
 pub view Amphora(habit: Habit?, is_pouring: Bool) {

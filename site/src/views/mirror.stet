@@ -3,6 +3,7 @@ import ../rules/balls { Color, repeats }
 import ../rules/intuition { Lineup }
 import ../rules/round { Round }
 import ./guess_map { GuessMap }
+import ./mantel { Mantel }
 import ./rack { Strip }
 import ./run_bars { RunBars }
 import ./tally { Tally }
@@ -18,11 +19,7 @@ pub view Mirror(rounds: List<Round>) {
         "Open {@missing.with_noun("more urn", "more urns")}, and the mirror will turn your guesses "
         "into a row of balls, and set it beside a truly fair one."
       </p>
-      <progress
-        aria-label="Urns opened"
-        max="{intuition.urns_needed}"
-        value="{rounds.size}"
-      ></progress>
+      <Mantel rounds={rounds}/>
     </section>
   } else {
     <Deal key={@deal_number} rounds={rounds} on.again={@deal_number += 1}/>

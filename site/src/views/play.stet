@@ -1,6 +1,8 @@
 import ../rules/game { Game }
+import ../rules/intuition
 import ../session
 import ./decision { Decision }
+import ./mantel { Mantel }
 import ./revelation { Reveal }
 import ./stage { Stage }
 
@@ -10,7 +12,9 @@ fn next_urn() {
   Window.focus("stage")
 }
 
-pub view Play(game: Game) {
+pub view Play(game: Game, on.look_in_mirror) {
+  missing = intuition.urns_needed - game.rounds.size
+
   <div class="play">
     <Stage game={game}/>
     <section class="panel">
@@ -22,5 +26,15 @@ pub view Play(game: Game) {
         <Decision game={game}/>
       }
     </section>
+    <footer>
+      <Mantel rounds={game.rounds}/>
+      if missing > 0 {
+        <p class="muted">
+          "In {missing.with_noun("more urn", "more urns")}, meet your own idea of fairness."
+        </p>
+      } else {
+        <button on.click={on.look_in_mirror()}>"Meet your idea of fairness"</button>
+      }
+    </footer>
   </div>
 }
