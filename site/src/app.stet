@@ -1,10 +1,12 @@
 import widgets/dialog
+import widgets/shortcuts
 import widgets/tabs
 import widgets/toasts
 import widgets/tooltips
 
 import ./rules/intuition
 import ./session
+import ./views/keys
 import ./views/mirror { Mirror }
 import ./views/play { Play }
 import ./views/rack { BallPaints }
@@ -17,6 +19,13 @@ table Screen | title: Str {
 }
 
 var screen = Screen.play
+var listener = shortcuts.Listener()
+
+// A key that's held down counts once, or it would go on spending points.
+fn press(key: KeyEvent) {
+  if @screen != :play or key.repeat { return }
+  if @listener.press(key, keys.commands(session.current)) is some(move) { play.make_move(move) }
+}
 
 fn start_over() {
   session.start_over()
@@ -32,7 +41,7 @@ task announce_mirror {
 view Page() {
   game = session.current
 
-  <div class="page dark">
+  <div class="page dark" on.keydown={press(event)}>
     <BallPaints/>
     <header>
       <h1>"Is This Urn Streaky?"</h1>

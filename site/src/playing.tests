@@ -117,3 +117,30 @@ test "the game goes on when the browser can't save it" {
   tab.click("Fair")
   expect tab.texts(css(".purse")) == ["130 points"]
 }
+
+test "a round can be played by keys, and a held key buys once" {
+  (key, guess) = each(("s", "streaky"), ("f", "fair"), ("c", "choppy"))
+  tab = open_urn(:fair, "GGBGBBBGBG")
+  tab.press(key)
+  wait(3s)
+  tab.key_down("m")
+  wait(3s)
+  tab.key_repeat("m")
+  tab.key_up("m")
+  tab.press("n")
+  expect tab.texts(css(".purse, .urn-number")) == ["25 points", "Urn 1"]
+
+  tab.press(key)
+  tab.press("s")
+  expect tab.has_text(css(".payout"), "You said {guess}:")
+  tab.press("n")
+  expect tab.is_visible("Urn 2")
+}
+
+test "the keys do nothing while the urn is out of sight" {
+  tab = open_urn(:fair, "GGBGBBBGBG")
+  wait(3s)
+  tab.click("Review")
+  tab.press("f")
+  expect tab.texts(css(".purse")) == ["30 points"]
+}

@@ -2,6 +2,7 @@ import ../rules/game { Game }
 import ../rules/intuition
 import ../session
 import ./decision { Decision }
+import ./keys { KeyHints, Move }
 import ./mantel { Mantel }
 import ./revelation { Reveal }
 import ./stage { Stage }
@@ -10,6 +11,14 @@ import ./stage { Stage }
 fn next_urn() {
   session.bring_urn()
   Window.focus("stage")
+}
+
+pub fn make_move(move: Move) {
+  match move {
+    :guess(choice) => session.guess(choice)
+    :buy => session.buy_handful()
+    :next_urn => next_urn()
+  }
 }
 
 pub view Play(game: Game, on.look_in_mirror) {
@@ -35,6 +44,7 @@ pub view Play(game: Game, on.look_in_mirror) {
       } else {
         <button on.click={on.look_in_mirror()}>"Meet your idea of fairness"</button>
       }
+      <KeyHints game={game}/>
     </footer>
   </div>
 }
