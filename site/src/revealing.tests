@@ -1,6 +1,6 @@
-import test_tabs { BrowserTab, css }
+import test_tabs { BrowserTab, css, wait }
 
-import ./helpers { open_after, played, read_rack }
+import ./helpers { open_after, open_urn, played, read_rack }
 
 with test_tabs
 
@@ -45,12 +45,29 @@ test "the slider replays the evidence ball by ball" {
   expect tab.is_visible("Ball 1 has nothing to repeat, so all three start level.")
 }
 
-test "pointing at a ball shows its odds until the pointer leaves" {
+test "dragging over the chart picks a ball, and hovering doesn't" {
   tab = open_toss_up()
-  tab.point_at(css(".chart"), tab.bounding_box(css(".chart")).width * 0.1, 40.0)
-  expect tab.is_visible("Odds after 2 balls")
-  tab.point_at(css("h1"), 5.0, 5.0)
+  width = tab.bounding_box(css(".chart")).width
+  tab.point_at(css(".chart"), width * 0.5, 40.0)
   expect tab.is_visible("Odds after 15 balls")
+  tab.pointer_down()
+  tab.point_at(css(".chart"), width * 0.1, 40.0)
+  expect tab.is_visible("Odds after 2 balls")
+  tab.pointer_up()
+  tab.point_at(css(".chart"), width * 0.5, 40.0)
+  expect tab.is_visible("Odds after 2 balls")
+  tab.click(css(".chart"))
+  expect tab.is_visible("Odds after 8 balls")
+}
+
+test "a double click on a guess neither skips the reveal nor rewinds it" {
+  tab = open_urn(:fair, toss_up)
+  tab.resize(each(1280, 390), 800)
+  wait(3s)
+  choices = tab.bounding_box(css(".choices"))
+  tab.double_click("Choppy")
+  expect tab.is_visible("Odds after 10 balls")
+  expect not tab.bounding_box("Next urn").overlaps(choices)
 }
 
 test "a streak is set against what a fair urn does" {

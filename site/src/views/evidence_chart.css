@@ -5,7 +5,7 @@
 .key { color: var(--habit) }
 .key strong { display: inline-block; min-width: 2.7em }
 
-.chart { display: grid; flex: 1; grid-template-rows: minmax(11rem, 1fr) auto; gap: 0.4rem; margin: 1rem 0 0 var(--axis); cursor: crosshair; touch-action: pan-y }
+.chart { display: grid; flex: 1; grid-template-rows: minmax(11rem, 1fr) auto; gap: 0.4rem; margin: 1rem 0 0 var(--axis); cursor: ew-resize; user-select: none; touch-action: pan-y }
 svg { overflow: visible }
 .plot { width: 100%; height: 100% }
 

@@ -23,22 +23,22 @@ fn line_through(trail: [F64]) -> Text {
 }
 
 pub view EvidenceChart(round: Round) {
-  var pinned: Int? = none
-  var hovered: Int? = none
+  var chosen: Int? = none
   live count = round.balls.size
-  live number = min(@hovered else @pinned else @count, @count)
+  live number = min(@chosen else @count, @count)
 
-  fn ball_at(share_of_width: F64) -> Int {
-    (share_of_width * F64(@count)).ceil().to_int_clamped(1, @count)
+  fn choose_ball_at(pointer: PointerEvent) {
+    @chosen = (pointer.x / pointer.width * F64(@count)).ceil().to_int_clamped(1, @count)
   }
 
   <figure class="evidence">
     <Odds row={round.balls[..@number]}/>
+    // The chart appears under the pointer that has just guessed. So it ignores hovering, and the
+    // second half of a double click, and opens on the odds that the verdict quotes.
     <div
       class="chart"
-      on.pointermove={@hovered = ball_at(event.x / event.width)}
-      on.pointerup={@pinned = ball_at(event.x / event.width)}
-      on.pointerleave={@hovered = none}
+      on.click={if event.click_count == 1 { choose_ball_at(event) }}
+      on.pointermove={if event.pressure > 0.0 { choose_ball_at(event) }}
     >
       <Plot round={round} number={@number}/>
       <Strip row={round.balls} columns={@count}/>
@@ -50,7 +50,7 @@ pub view EvidenceChart(round: Round) {
       max="{@count}"
       style.--balls="{@count}"
       value={@number}
-      on.input={(@pinned, @hovered) = (value, none)}
+      on.input={@chosen = value}
     />
     <figcaption class="muted">{wording.last_ball(round.balls[..@number])}</figcaption>
   </figure>
