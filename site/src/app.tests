@@ -1,6 +1,6 @@
 import test_tabs { css, open_tab, wait }
 
-import ./helpers { expect_counts_match, open_urn, read_rack }
+import ./helpers { expect_counts_match, open_after, open_urn, played, read_rack }
 
 with test_tabs
 
@@ -32,4 +32,32 @@ test "a reload in the middle of a pour goes on with the same urn" {
   expect read_rack(tab, ".stage") == "GGGB"
   wait(3s)
   expect read_rack(tab, ".stage") == "GGGBGGBBBB"
+}
+
+test "every screen fits the window, with no ball cut off" {
+  set_time_limit(120s)
+  tab = open_after(List.filled(10, played("GGBGB".repeat(8), :streaky, :streaky)))
+
+  for width in [340, 390, 820, 1280] {
+    tab.resize(width, 800)
+    for title in ["Play", "Mirror", "Review"] {
+      tab.click(title)
+      expect not tab.overflows_horizontally(css("html"))
+    }
+
+    strip = tab.bounding_box(css("tbody tr:first-child .strip"))
+    ledger = tab.bounding_box(css(".ledger"))
+    expect strip.x + strip.width <= ledger.x + ledger.width
+    points = tab.bounding_box(css("tbody tr:first-child td:last-child"))
+    expect (points.x + points.width).floor() <= ledger.x + ledger.width
+  }
+}
+
+test "random clicks and reloads break nothing" {
+  set_time_limit(120s)
+  tab = open_after(List.filled(each(0, 9, 30), played("GGBGBBBGBG", :fair, :fair)))
+  for _ in 0..5 {
+    wait(3s)
+    tab.run_random_steps(10)
+  }
 }

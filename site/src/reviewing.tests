@@ -31,7 +31,7 @@ test "the review counts each kind of guess" {
 test "the urns are listed newest first" {
   tab = open_review()
   expect tab.texts(css("tbody tr:nth-child(9) td"))
-    == ["Replay urn 2", "5 5", "Streaky", "Fair", "Sensible, but unlucky", "0"]
+    == ["Urn 2", "5 5", "Streaky", "Fair", "Sensible, but unlucky", "0"]
   expect tab.texts(css("tbody tr:nth-child(10) td:last-child")) == ["+95"]
   expect read_rack(tab, "tbody tr:nth-child(10)", columns: 20) == "GBGBGBGBGBGGBGB"
 }

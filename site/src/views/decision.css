@@ -26,7 +26,7 @@
 strong { display: block; color: var(--habit); font: 600 1.8rem var(--font-heading) }
 small { display: block; color: var(--foreground); font-size: 1rem }
 
-svg { flex: none; width: 11rem; max-width: 100%; height: auto }
+svg { flex: none; width: clamp(7.5rem, 15vw, 11rem); max-width: 100%; height: auto }
 circle { fill: url(#blue-ball) }
 circle.same { fill: url(#gold-ball) }
 path, rect { fill: none; stroke: var(--muted-foreground); opacity: 0.6 }

@@ -1,5 +1,6 @@
 // The table of opened urns. Choosing one shows its reveal again.
 import fields
+import icons { Icon }
 import extra/data_table
 import widgets/dialog
 
@@ -38,12 +39,16 @@ pub view Ledger(rounds: List<Round>) {
   live table =
     data_table.table(@entries, entry => "{entry.number}", @columns, default_sort: "-number")
 
-  <data_table.Table table={@table} label="Your urns">
+  <data_table.Table table={@table} label="Your urns" class="ledger">
     view cell(entry, field) {
       round = rounds.get(entry.number - 1) else return
       match field {
-        "number" => <button class="link" on.click={@replayed = entry.number}>
-          "Replay urn {entry.number}"
+        "number" => <button
+          class="link"
+          aria-label="Replay urn {entry.number}"
+          on.click={@replayed = entry.number}
+        >
+          <Icon name={icons.chart_line}/>"Urn {entry.number}"
         </button>
         "balls" => <div class="seen"><Strip row={round.balls} columns={terms.most_balls / 2}/></div>
         "guess" => <span class="habit {round.guess.name}">{entry.guess}</span>

@@ -2,6 +2,6 @@
 
 footer { display: flex; grid-column: 1 / -1; flex-wrap: wrap; align-items: center; justify-content: center; gap: 0.75rem 2rem }
 
-@media (min-width: 56rem) {
+@media (min-width: 44rem) {
   .play { grid-template-columns: 1fr 1.1fr }
 }

@@ -20,6 +20,7 @@ pub view Review(rounds: List<Round>, on.start_over) {
           </div>
         }
       </dl>
+      <p class="muted">"Choose an urn to replay its evidence."</p>
       <Ledger rounds={rounds}/>
       <footer>
         <p class="muted">
