@@ -20,6 +20,10 @@ table Screen | title: Str {
 
 var screen = Screen.play
 var listener = shortcuts.Listener()
+var is_mirror_announced = false
+
+live has_just_earned_mirror =
+  session.current.rounds.size == intuition.urns_needed and session.current.urn is none
 
 // A key that's held down counts once, or it would go on spending points.
 fn press(key: KeyEvent) {
@@ -33,8 +37,10 @@ fn start_over() {
 }
 
 task announce_mirror {
-  run while session.current.rounds.size == intuition.urns_needed and session.current.urn is none
+  run while @screen == :play and @has_just_earned_mirror
 
+  if @is_mirror_announced { return }
+  @is_mirror_announced = true
   if await toasts.show_with_button("Your mirror is ready.", "Take a look") { @screen = :mirror }
 }
 

@@ -88,6 +88,8 @@ test "the tenth guess opens the way to the mirror" {
   tab.click("Streaky")
   tab.click(each("Take a look", "Meet your idea of fairness"))
   expect tab.is_visible("Which of these is truly fair?")
+  tab.click("Play")
+  expect not tab.is_visible("Take a look")
 }
 
 test "the mantel holds the latest ten urns" {
