@@ -23,6 +23,7 @@ test "the rack shows the free balls and no more, even if a run goes on inside th
   expect tab.texts(css(".run-length")) == ["3", "2", "4"]
   expect tab.texts(css(".tally dd")) == ["6", "3", "4"]
   expect tab.attribute(css(".stage svg"), "aria-label") == "3 gold, 1 blue, 2 gold, 4 blue"
+  expect tab.texts(css(".stage [role=status]")) == ["3 gold, 1 blue, 2 gold, 4 blue"]
 }
 
 test "a reload in the middle of a pour goes on with the same urn" {

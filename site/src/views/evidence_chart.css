@@ -35,7 +35,7 @@ input {
 
 figcaption { margin: 0; font-size: 0.9rem; text-align: center }
 
-@media (max-width: 40rem) {
+@media (max-width: 66rem) {
   .odds { font-size: 0.85rem }
   .odds .muted { flex-basis: 100% }
 }

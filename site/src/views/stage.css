@@ -1,9 +1,10 @@
 .stage {
   position: relative;
+  justify-content: space-evenly;
   background: radial-gradient(60% 38% at 50% 26%, #4a3a3c, transparent), var(--card);
 }
 
-.urn-number { position: absolute; color: var(--muted-foreground); font: italic 1.25rem var(--font-heading) }
+.urn-number { position: absolute; top: 1rem; color: var(--muted-foreground); font: italic 1.25rem var(--font-heading) }
 
 svg { width: 100%; max-height: max(17rem, 100svh - 15rem); overflow: visible; --mouth-x: 250px; --mouth-y: -225px }
 

@@ -17,5 +17,8 @@ pub view Stage(game: Game) {
       <Rack row={row} columns={10} sockets={terms.most_balls}/>
     </svg>
     <Tally row={row}/>
+    <p class="sr-only" role="status">
+      if game.can_guess() { {rack.describe(row)} }
+    </p>
   </section>
 }
