@@ -144,3 +144,8 @@ test "the keys do nothing while the urn is out of sight" {
   tab.press("f")
   expect tab.texts(css(".purse")) == ["30 points"]
 }
+
+test "each choice pictures its own odds of a repeat" {
+  tab = open_tab("/")
+  expect Habit.all.map(choice => tab.count(css(".choice.{choice.name} rect ~ .same"))) == [3, 2, 1]
+}

@@ -2,6 +2,7 @@ import test_tabs { BrowserTab, css, wait }
 
 import ./helpers { expect_counts_match, open_after, open_urn, played, read_rack }
 import ./rules/round { Round }
+import ./views/mantel
 
 with test_tabs
 
@@ -60,6 +61,8 @@ test "a pick leaves the balls as they were, and the tallies and bars match them"
   bars = List.filled_by(6, i => runs.count(run => run.size == i + 1))
     + [runs.count(run => run.size >= 7)]
   expect tab.texts(css("{scope} .run-bars dd")) == bars.map(count => "{count}")
+  style = tab.attribute(css("{scope} .run-bars div:first-child dd"), "style") else ""
+  expect style.contains("--count: {bars[0]}")
 }
 
 test "the map places each urn by its repeat rate and guess, in the color of its habit" {
@@ -97,4 +100,10 @@ test "the mantel holds the latest ten urns" {
   expect tab.name_of(css(".mantel svg:first-child")) == "Urn 2: Against the evidence, and wrong"
   expect tab.name_of(css(".mantel svg:last-child")) == "Urn 11: Sensible, but unlucky"
   expect tab.count(css(".mantel .sensible")) == 1
+}
+
+test "the mantel ticks a lucky guess, and crosses an unlucky one" {
+  tab = open_after([played("GGGGGBBBBB", :fair, :fair), played("GGGGGBBBBB", :fair, :streaky)])
+  expect tab.attribute(css(".mantel svg:nth-child(1) .mark"), "d") == mantel.tick
+  expect tab.attribute(css(".mantel svg:nth-child(2) .mark"), "d") == mantel.cross
 }

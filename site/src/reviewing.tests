@@ -66,3 +66,10 @@ test "starting over asks first" {
   wait(3s)
   expect tab.texts(css(".purse, .urn-number")) == ["30 points", "Urn 1"] and tab.is_enabled("Fair")
 }
+
+test "the oldest urn can still be reached once the list has a second page" {
+  tab = open_after(List.filled(26, played(two_runs, :fair, :fair)))
+  tab.click("Review")
+  tab.click("Next page")
+  expect tab.texts(css("tbody td:first-child")) == ["Urn 1"]
+}

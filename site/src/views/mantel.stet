@@ -3,6 +3,9 @@ import ../rules/intuition { urns_needed }
 import ../rules/round { Round }
 import ./amphora
 
+pub const tick = "M-32 104l22 24l42-48"
+pub const cross = "M-25 80l50 50m0-50l-50 50"
+
 pub view Mantel(rounds: [Round]) {
   first = max(rounds.size - urns_needed, 0)
 
@@ -16,10 +19,7 @@ pub view Mantel(rounds: [Round]) {
           data-tip="Urn {i + 1}: {round.verdict().title}"
         >
           <path class="opened" class.sensible={round.verdict().is_sensible} d={amphora.body}/>
-          <path
-            class="mark"
-            d={if round.is_right() { "M-32 104l22 24l42-48" } else { "M-25 80l50 50m0-50l-50 50" }}
-          />
+          <path class="mark" d={if round.is_right() { tick } else { cross }}/>
         </svg>
       } else {
         <svg viewBox="-80 0 160 200" aria-hidden="true"><path d={amphora.body}/></svg>
