@@ -37,6 +37,7 @@ pub view EvidenceChart(round: Round) {
     // second half of a double click, and opens on the odds that the verdict quotes.
     <div
       class="chart"
+      role="presentation"
       on.click={if event.click_count == 1 { choose_ball_at(event) }}
       on.pointermove={if event.pressure > 0.0 { choose_ball_at(event) }}
     >
