@@ -1,8 +1,8 @@
 // A whole game. A move that comes at the wrong time changes nothing.
 import json { Json }
-import random
 
 import ./balls { Color }
+import ./dice { Throw }
 import ./habit { Habit }
 import ./round { Round }
 import ./terms
@@ -18,12 +18,15 @@ pub type Game { pub readonly rounds: List<Round>, pub readonly urn: Urn?, pub re
 
 pub Game is Json
 
-// A sealed urn either stays on the table with its habit, or is opened and shows that habit and the
-// balls that were seen. No earlier round is rewritten.
+// A sealed urn either stays on the table with its habit and its balls, or is opened and shows that
+// habit and the balls that were seen. No earlier round is rewritten.
 spec fn keeps_its_word(was: Game, now: Game) -> Bool {
   sealed = was.urn else return now.rounds == was.rounds
   if now.urn is some(urn) {
-    return urn.secret() == sealed.secret() and now.rounds == was.rounds
+    return urn.secret() == sealed.secret()
+      and urn.contents() == sealed.contents()
+      and urn.shown().size >= sealed.shown().size
+      and now.rounds == was.rounds
   }
 
   opened = now.rounds.last() else return false
@@ -60,18 +63,16 @@ pub fn Game.can_buy(self) -> Bool {
   @can_guess() and @urn is some(urn) and urn.has_handful() and @points >= terms.handful_price
 }
 
-// The seed alone picks the habit, so nothing that the player has done can sway it.
+// The seed alone picks the habit and the balls, so nothing that the player has done can sway them.
 pub fn Game.bring_urn(edit self, seed: u64) {
   claim if old @urn is none {
-    @is_pouring() and @shown().is_empty()
+    @urn is some(urn) and urn.comes_from(Throw(seed)) and @is_pouring() and @shown().is_empty()
   } else {
     identical(self, old self)
   }
 
   if @urn is not none { return }
-  var rng = random.new(seed)
-  habit = Habit.all[rng.below(Habit.all.size)]
-  @urn = Urn(habit, edit rng)
+  @urn = Urn(Throw(seed))
 }
 
 pub fn Game.draw(edit self) {

@@ -54,3 +54,23 @@ test "the three habits come up equally often" {
     expect (habits.count(other => other == habit) - 300).abs() < 60
   }
 }
+
+// Each habit gets about 11,700 pairs, so 0.02 is more than four standard deviations.
+test "a game's balls repeat as often as the habit that its reveal names" {
+  rounds = List.filled_by(900, seed => {
+    var game = game_with_urn(u64(seed))
+    while game.can_buy() {
+      game.buy_handful()
+      pour(edit game)
+    }
+
+    game.guess(:fair)
+    game.rounds[0]
+  })
+
+  for (habit, stated) in [(Habit.streaky, 0.75), (Habit.fair, 0.5), (Habit.choppy, 0.25)] {
+    named = rounds.filter(round => round.habit == habit)
+    rate = F64(named.sum(round => balls.repeats(round.balls))) / F64(named.size * 39)
+    expect (rate - stated).abs() < 0.02
+  }
+}

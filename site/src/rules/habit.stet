@@ -1,8 +1,8 @@
 // The three habits that an urn can have, and how each one chooses its balls.
 import json { Json }
-import random { Rng }
 
 import ./balls { Color }
+import ./dice { Roll }
 
 // `repeat_chance` is how many times in four a ball has the color of the one before.
 pub table Habit | title: Str | repeat_chance: Int | summary: Str {
@@ -28,13 +28,26 @@ pub proof fn draws_match_chances(habit: Habit, last: Color, ball: Color) {
   claim [0, 1, 2, 3].count(roll => habit.next(last, roll) == ball) == habit.chance(ball == last)
 }
 
-// The first ball is a coin toss, since it has nothing to remember.
-pub fn Habit.draw(self, count: Size, edit rng: Rng) -> List<Color> {
-  claim result.size == count
+// These are the balls that this habit makes of these rolls, by the odds that the page tells the
+// player. The first is a coin toss, since it has nothing to remember.
+pub spec fn Habit.makes(self, balls: [Color], rolls: [Roll]) -> Bool {
+  repeating_faces = match self {
+    :streaky => 3
+    :fair => 2
+    :choppy => 1
+  }
+
+  balls.size == rolls.size
+    and (balls.is_empty() or (balls[0] == :gold) == (rolls[0] < 2))
+    and every i in 1..balls.size { (balls[i] == balls[i - 1]) == (rolls[i] < repeating_faces) }
+}
+
+// One ball for each roll.
+pub fn Habit.draw(self, rolls: [Roll]) -> List<Color> {
+  claim @makes(result, rolls)
 
   var balls = List<Color>()
-  for _ in 0..count {
-    roll = rng.below(4)
+  for roll in rolls {
     balls.push(
       if balls.last() is some(last) { @next(last, roll) } else { Habit.fair.next(:gold, roll) }
     )

@@ -2,6 +2,7 @@
 import random { Rng }
 
 import ./balls { Color, pairs, repeats }
+import ./dice
 import ./habit { Habit }
 import ./round { Round }
 
@@ -28,7 +29,7 @@ fn row_with(wanted: Int, edit rng: Rng) -> List<Color> {
   require 0 <= wanted < row_size
   claim result.size == row_size and repeats(result) == wanted
 
-  var row = Habit.fair.draw(1, edit rng), owed = wanted
+  var row = Habit.fair.draw(dice.roll(1, edit rng)), owed = wanted
   for i in 1..row_size {
     invariant row.size == i and 0 <= owed <= row_size - i and repeats(row) + owed == wanted
 
@@ -50,7 +51,7 @@ pub data Lineup { imagined: List<Color>, fair: List<Color>, is_fair_first: Bool 
 // The fair row is the first one drawn. Picking a nicely streaky one would make it unfair.
 pub fn Lineup.new(rounds: [Round], seed: u64) -> Lineup {
   var rng = random.new(seed)
-  fair = Habit.fair.draw(row_size, edit rng)
+  fair = Habit.fair.draw(dice.roll(row_size, edit rng))
   wanted = (fair_rate(rounds) * F64(row_size - 1)).round().to_int() else panic("a rate is finite")
   Lineup { imagined: row_with(wanted, edit rng), fair, is_fair_first: rng.chance(0.5) }
 }

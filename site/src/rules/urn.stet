@@ -1,8 +1,8 @@
 // A sealed urn. Its habit and the balls still inside are private, so no view can give them away.
 import json { Json }
-import random { Rng }
 
 import ./balls { Color }
+import ./dice { Throw }
 import ./habit { Habit }
 import ./round { Round }
 import ./terms
@@ -19,16 +19,27 @@ pub type Urn { habit: Habit, balls: List<Color>, drawn: Int, pub readonly allowe
 
 pub Urn is Json
 
-pub fn Urn.new(habit: Habit, edit rng: Rng) -> Urn {
-  claim result.secret() == habit and result.shown().is_empty()
+pub fn Urn.new(throw: Throw) -> Urn {
+  claim result.comes_from(throw) and result.shown().is_empty()
 
-  Urn { habit, balls: habit.draw(terms.most_balls, edit rng), drawn: 0, allowed: terms.free_balls }
+  habit = Habit.all[throw.for_habit]
+  Urn { habit, balls: habit.draw(throw.for_balls), drawn: 0, allowed: terms.free_balls }
 }
 
-// The habit, which only claims can read.
+// The habit, and all the balls in the order that they come out. Only claims can call these.
 pub spec fn Urn.secret(self) -> Habit { @habit }
+pub spec fn Urn.contents(self) -> [Color] { @balls }
 
-pub fn Urn.shown(self) -> [Color] { @balls[..@drawn] }
+// Each habit has one face of the first die, and the balls are made by the habit that's sealed in.
+pub spec fn Urn.comes_from(self, throw: Throw) -> Bool {
+  Int(@habit) == throw.for_habit and @habit.makes(@balls, throw.for_balls)
+}
+
+pub fn Urn.shown(self) -> [Color] {
+  claim result.size <= @allowed and result == @contents()[..result.size]
+
+  @balls[..@drawn]
+}
 
 pub fn Urn.is_pouring(self) -> Bool { @drawn < @allowed }
 
