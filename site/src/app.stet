@@ -4,6 +4,7 @@ import widgets/tabs
 import widgets/toasts
 import widgets/tooltips
 
+import ./rules/game { Game }
 import ./rules/intuition
 import ./session
 import ./views/keys
@@ -11,6 +12,11 @@ import ./views/mirror { Mirror }
 import ./views/play { Play }
 import ./views/rack { BallPaints }
 import ./views/review { Review }
+
+// Each urn's seed is the browser's own randomness, asked for as that urn is brought.
+claim before Game.bring_urn(_, seed) {
+  any Random.bytes(_) returned bytes { bytes.le64(0) == seed }
+}
 
 table Screen | title: Str {
   play       | "Play"
