@@ -17,18 +17,23 @@ pub fn open_saved(text: Str) -> BrowserTab {
   tab
 }
 
-// Opens the page before the first draw from an urn. It holds `letters`, and then gold up to 40.
-pub fn open_urn(habit: Habit, letters: Str, rounds: List<Round> = []) -> BrowserTab {
-  balls = row(letters.pad_end(40, fill: 'G'))
-  open_saved(
-    json.fill(
-      `{"rounds": ?, "points": ?, "urn": {"habit": ?, "balls": ?, "drawn": 0, "allowed": 10}}`,
-      rounds,
-      points_after(rounds),
-      habit,
-      balls,
-    )
+// A saved game whose urn holds `letters`, and then gold up to 40. `drawn` of them are out.
+pub fn sealed_game(habit: Habit, letters: Str, rounds: List<Round> = [], drawn: Int = 0) -> Text {
+  allowed = max(drawn.ceil_div(5) * 5, 10)
+  json.fill(
+    `{"rounds": ?, "points": ?, "urn": {"habit": ?, "balls": ?, "drawn": ?, "allowed": ?}}`,
+    rounds,
+    points_after(rounds) - (allowed - 10),
+    habit,
+    row(letters.pad_end(40, fill: 'G')),
+    drawn,
+    allowed,
   )
+}
+
+// Opens the page before the first draw from such an urn.
+pub fn open_urn(habit: Habit, letters: Str, rounds: List<Round> = []) -> BrowserTab {
+  open_saved(sealed_game(habit, letters, rounds: rounds))
 }
 
 // Opens the page on the reveal of the last of these rounds.

@@ -35,6 +35,22 @@ spec fn keeps_its_word(was: Game, now: Game) -> Bool {
     and opened.balls == sealed.shown()
 }
 
+// Two games that differ only in what's still sealed give the same answer to all that a view asks.
+pub proof fn gives_nothing_away(one: Game, other: Game) {
+  claim if one.urn is some(a)
+      and other.urn is some(b)
+      and (one.rounds, a.shown(), a.allowed) == (other.rounds, b.shown(), b.allowed) {
+    one.revealed() is none
+      and one.shown() == other.shown()
+      and one.points == other.points
+      and one.urn_number() == other.urn_number()
+      and one.is_pouring() == other.is_pouring()
+      and one.can_guess() == other.can_guess()
+      and one.can_buy() == other.can_buy()
+      and a.has_handful() == b.has_handful()
+  }
+}
+
 pub fn Game.new() -> Game {
   Game { rounds: [], urn: none, points: terms.starting_points }
 }

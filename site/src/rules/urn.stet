@@ -1,4 +1,5 @@
-// A sealed urn. Its habit and the balls still inside are private, so no view can give them away.
+// A sealed urn. Its habit and the balls still inside are private, and package.stet keeps the views
+// from the calls that would bring them out.
 import json { Json }
 
 import ./balls { Color }
