@@ -1,0 +1,75 @@
+// Wherever a verdict is drawn, its look goes by the judgment and not by the luck.
+import test_tabs { BrowserTab, css }
+
+import ./helpers { open_after, played }
+import ./rules/round { Round }
+import ./views/mantel
+
+with test_tabs
+
+const sensible: List<Text> = ["Sensible and right", "Sensible, but unlucky"]
+const against: List<Text> = ["Against the evidence, but lucky", "Against the evidence, and wrong"]
+
+// A round for each of those, in that order. The balls have eight repeats, so they say streaky.
+fn one_of_each() -> List<Round> {
+  [
+    played("GGGGGBBBBB", :streaky, :streaky),
+    played("GGGGBBBBBB", :fair, :streaky),
+    played("GGGBBBBBBB", :fair, :fair),
+    played("GGBBBBBBBB", :streaky, :choppy),
+  ]
+}
+
+fn expect_reveal_of(tab: BrowserTab, scope: Str, index: Int) {
+  expect tab.texts(css("{scope} .verdict h3")) == [(sensible + against)[index]]
+  expect tab.count(css("{scope} .verdict.sensible")) == if index < 2 { 1 } else { 0 }
+}
+
+test "the reveal draws an unlucky guess as sensible, and a lucky one as not" {
+  index = each(0..4)
+  expect_reveal_of(open_after(one_of_each()[..index + 1]), ".play", index)
+}
+
+test "the review's totals, its table and its replays draw them that way too" {
+  tab = open_after(one_of_each())
+  tab.click("Review")
+  expect tab.texts(css(".verdicts .verdict.sensible dt")) == sensible
+  expect tab.texts(css(".verdicts .verdict:not(.sensible) dt")) == against
+  expect tab.texts(css("tbody .verdict.sensible")) == sensible.reversed()
+  expect tab.texts(css("tbody .verdict:not(.sensible)")) == against.reversed()
+  for index in 0..4 {
+    tab.click("Replay urn {index + 1}")
+    expect_reveal_of(tab, "dialog", index)
+    tab.click("Close")
+  }
+}
+
+test "each urn keeps its own balls, colors and look when the table is sorted" {
+  tab = open_after(one_of_each())
+  tab.click("Review")
+  tab.click("Verdict")
+  expect tab.texts(css("tbody td:first-child")) == ["Urn 4", "Urn 3", "Urn 1", "Urn 2"]
+  expect tab.texts(css("tbody .seen")) == ["2 8", "3 7", "5 5", "4 6"]
+  expect tab.texts(css("tbody .verdict.sensible")) == sensible
+  expect tab.texts(css("tbody .habit.streaky")) == List.filled(4, "Streaky")
+  expect tab.texts(css("tbody .habit.fair")) == List.filled(3, "Fair")
+  expect tab.texts(css("tbody .habit.choppy")) == ["Choppy"]
+}
+
+test "the mantel colors each urn by its judgment, and marks it by its luck" {
+  tab = open_after(one_of_each())
+  for index, mark in [mantel.tick, mantel.cross, mantel.tick, mantel.cross] {
+    urn = ".mantel svg:nth-child({index + 1})"
+    expect tab.attribute(css(urn), "data-tip") == "Urn {index + 1}: {(sensible + against)[index]}"
+    expect tab.count(css("{urn} .opened.sensible")) == if index < 2 { 1 } else { 0 }
+    expect tab.attribute(css("{urn} .mark"), "d") == mark
+  }
+}
+
+test "the losing side of a toss-up looks sensible, though it wasn't the favorite" {
+  tab = open_after([played("GGGBBBGGGBBGGBB", :streaky, :fair)])
+  expect tab.count(css(".verdict.sensible, .opened.sensible")) == 2
+  tab.click("Review")
+  expect tab.texts(css("tbody .verdict.sensible")) == ["Sensible, but unlucky"]
+  expect tab.texts(css(".verdicts dd")) == ["0", "1", "0", "0"]
+}
