@@ -13,7 +13,11 @@ pub table Color.other(self) -> Color {
 // A stretch of one color, from the ball at `start` up to the one before `end`.
 pub data Run { color: Color, start: Size, end: Size }
 
-pub fn Run.length(self) -> Int { @end - @start }
+pub fn Run.length(self) -> Int {
+  claim if @start <= @end { result == range_list(@start, @end).size }
+
+  @end - @start
+}
 
 // Every ball but the first makes a pair with the ball before it.
 pub fn pairs(balls: [Color]) -> Int { max(balls.size - 1, 0) }

@@ -15,6 +15,11 @@ pub type Game { pub readonly rounds: List<Round>, pub readonly urn: Urn?, pub re
     == terms.starting_points + @rounds.sum(round => round.points()) - (@urn?.spent() else 0)
   claim @points >= 0
   claim every method { keeps_its_word(old self, self) }
+  // Only a guess opens an urn, and only `bring_urn` puts one on the table.
+  claim every method except [guess] { @rounds == old @rounds }
+  claim every method except [bring_urn] {
+    if old @urn is none { @urn is none }
+  }
 
 pub Game is Json
 
@@ -52,16 +57,25 @@ pub proof fn gives_nothing_away(one: Game, other: Game) {
 }
 
 pub fn Game.new() -> Game {
+  claim result.points == 30 and result.rounds.is_empty() and result.urn is none
+
   Game { rounds: [], urn: none, points: terms.starting_points }
 }
 
 // The round whose urn stands open on the table.
 pub fn Game.revealed(self) -> Round? {
+  claim (result is none) == (@urn is not none or @rounds.is_empty())
+  claim if result is some(round) {
+    round == @rounds[@rounds.size - 1] and round.balls == @shown()
+  }
+
   if @urn is none { @rounds.last() } else { none }
 }
 
 // The balls on the table.
 pub fn Game.shown(self) -> List<Color> {
+  claim if @urn is some(urn) { result == urn.shown() }
+
   if @urn is some(urn) { return urn.shown() }
   @rounds.last()?.balls else []
 }
@@ -71,11 +85,21 @@ pub fn Game.urn_number(self) -> Int {
   if @revealed() is none { @rounds.size + 1 } else { @rounds.size }
 }
 
-pub fn Game.is_pouring(self) -> Bool { @urn is some(urn) and urn.is_pouring() }
+pub fn Game.is_pouring(self) -> Bool {
+  claim result == (@urn is some(urn) and @shown().size < urn.allowed)
 
-pub fn Game.can_guess(self) -> Bool { @urn is some(urn) and not urn.is_pouring() }
+  @urn is some(urn) and urn.is_pouring()
+}
+
+pub fn Game.can_guess(self) -> Bool {
+  claim result == (@urn is some(urn) and @shown().size == urn.allowed)
+
+  @urn is some(urn) and not urn.is_pouring()
+}
 
 pub fn Game.can_buy(self) -> Bool {
+  claim result == (@can_guess() and @shown().size + 5 <= 40 and @points >= 5)
+
   @can_guess() and @urn is some(urn) and urn.has_handful() and @points >= terms.handful_price
 }
 
@@ -87,16 +111,27 @@ pub fn Game.bring_urn(edit self, seed: u64) {
     identical(self, old self)
   }
 
+  claim @points == old @points
+
   if @urn is not none { return }
   @urn = Urn(Throw(seed))
 }
 
 pub fn Game.draw(edit self) {
+  claim if old @is_pouring() {
+    @shown().size == (old @shown()).size + 1 and @points == old @points
+  } else {
+    identical(self, old self)
+  }
+
   if edit @urn is some(urn) { urn.draw() }
 }
 
 pub fn Game.buy_handful(edit self) {
   claim if old @can_buy() { @points == old @points - 5 } else { identical(self, old self) }
+  claim if old @can_buy() {
+    @shown() == old @shown() and @urn?.allowed == @shown().size + 5
+  }
 
   if not @can_buy() { return }
   if edit @urn is some(urn) { urn.allow_handful() }

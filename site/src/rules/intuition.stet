@@ -50,8 +50,16 @@ pub data Lineup { imagined: List<Color>, fair: List<Color>, is_fair_first: Bool 
 
 // The fair row is the first one drawn. Picking a nicely streaky one would make it unfair.
 pub fn Lineup.new(rounds: [Round], seed: u64) -> Lineup {
+  claim Habit.fair.makes(result.fair, first_rolls(seed)) and result.imagined.size == 100
+
   var rng = random.new(seed)
   fair = Habit.fair.draw(dice.roll(row_size, edit rng))
   wanted = (fair_rate(rounds) * F64(row_size - 1)).round().to_int() else panic("a rate is finite")
   Lineup { imagined: row_with(wanted, edit rng), fair, is_fair_first: rng.chance(0.5) }
+}
+
+// The first hundred rolls that a seed gives.
+spec fn first_rolls(seed: u64) -> List<dice.Roll> {
+  var rng = random.new(seed)
+  dice.roll(100, edit rng)
 }

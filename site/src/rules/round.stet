@@ -47,6 +47,8 @@ pub proof fn never_blames_the_best_guess(round: Round) {
 }
 
 pub fn Round.winnings(self) -> Int {
+  claim result == if @guess == @habit { 100 } else { 0 }
+
   if @is_right() { terms.prize } else { 0 }
 }
 
