@@ -36,6 +36,7 @@ pub fn repeats(balls: [Color]) -> Int {
 
 // How many balls differ from the ball before.
 pub fn switches(balls: [Color]) -> Int {
+  claim never panics
   claim result == range_list(1, balls.size).count(i => balls[i] != balls[i - 1])
 
   pairs(balls) - repeats(balls)
@@ -72,6 +73,7 @@ spec fn is_one_color(balls: [Color], run: Run) -> Bool {
 
 // The length of the longest run, which is 0 if there are no balls.
 pub fn longest_run(balls: [Color]) -> Int {
+  claim never panics
   claim every run in runs(balls) { run.length() <= result }
   claim if balls.is_empty() {
     result == 0

@@ -105,6 +105,7 @@ pub fn Game.can_buy(self) -> Bool {
 
 // The seed alone picks the habit and the balls, so nothing that the player has done can sway them.
 pub fn Game.bring_urn(edit self, seed: u64) {
+  claim never panics
   claim if old @urn is none {
     @urn is some(urn) and urn.comes_from(Throw(seed)) and @is_pouring() and @shown().is_empty()
   } else {
@@ -118,6 +119,7 @@ pub fn Game.bring_urn(edit self, seed: u64) {
 }
 
 pub fn Game.draw(edit self) {
+  claim never panics
   claim if old @is_pouring() {
     @shown().size == (old @shown()).size + 1 and @points == old @points
   } else {
@@ -128,6 +130,7 @@ pub fn Game.draw(edit self) {
 }
 
 pub fn Game.buy_handful(edit self) {
+  claim never panics
   claim if old @can_buy() { @points == old @points - 5 } else { identical(self, old self) }
   claim if old @can_buy() {
     @shown() == old @shown() and @urn?.allowed == @shown().size + 5
@@ -139,6 +142,7 @@ pub fn Game.buy_handful(edit self) {
 }
 
 pub fn Game.guess(edit self, guess: Habit) {
+  claim never panics
   claim if old @can_guess() { @revealed()?.guess == guess } else { identical(self, old self) }
 
   urn = @urn else return

@@ -21,6 +21,8 @@ pub table Verdict | title: Str                        | is_sensible: Bool | is_r
 pub fn Round.is_right(self) -> Bool { @guess == @habit }
 
 pub fn Round.verdict(self) -> Verdict {
+  claim never panics
+  claim terminates
   claim result.is_right == (@guess == @habit)
   claim result.is_sensible == every other: Habit {
     4 * chance_of(@guess, @balls) >= 3 * chance_of(other, @balls)
