@@ -1,6 +1,6 @@
 import test_tabs { css, open_tab, role, wait }
 
-import ./helpers { expect_counts_match, open_saved, open_urn, read_rack }
+import ./helpers { expect_counts_match, open_saved, open_urn, played, read_rack, sealed_game }
 import ./rules/habit { Habit }
 
 with test_tabs
@@ -102,6 +102,25 @@ test "two tabs pour the same urn at once, and share its one guess" {
   expect read_rack(one, ".stage") == "GGBGBBBGBG" and read_rack(other, ".stage") == "GGBGBBBGBG"
   one.click("Choppy")
   expect other.is_visible("You said choppy: 0 points")
+}
+
+test "a tab that has fallen behind catches up, and makes no move on an urn that it didn't show" {
+  tab = open_urn(:streaky, "GGGGGBBBBB")
+  wait(3s)
+
+  // While this tab is frozen, another opens that urn and pours the next.
+  earlier = played("GGGGGBBBBB", :streaky, :fair)
+  newer = sealed_game(:choppy, "GBGBGBGBGB", rounds: [earlier], drawn: 10)
+  tab.store(:local, "game", newer, is_heard: false)
+  expect read_rack(tab, ".stage") == "GGGGGBBBBB"
+
+  tab.click(each("Streaky", buy))
+  wait(3s)
+  expect tab.count(css(".verdict")) == 0
+  expect read_rack(tab, ".stage") == "GBGBGBGBGB"
+  expect tab.texts(css(".purse, .urn-number")) == ["30 points", "Urn 2"]
+  tab.click("Choppy")
+  expect tab.texts(css(".verdict h3")) == ["Sensible and right"]
 }
 
 test "a saved game that's damaged or doesn't add up is replaced by a new one" {

@@ -15,9 +15,17 @@ pub fn bring_urn() {
   @saved.change(it => it.bring_urn(seed))
 }
 
-pub fn buy_handful() { @saved.change(it => it.buy_handful()) }
+// A tab that was frozen may be showing an older game than the one that's saved. Its purchase or
+// guess was meant for other balls, so it only catches up.
+pub fn buy_handful() {
+  seen = @current
+  @saved.change(it => if it == seen { it.buy_handful() })
+}
 
-pub fn guess(choice: Habit) { @saved.change(it => it.guess(choice)) }
+pub fn guess(choice: Habit) {
+  seen = @current
+  @saved.change(it => if it == seen { it.guess(choice) })
+}
 
 pub fn start_over() { @saved.set(Game()) }
 
