@@ -2,12 +2,17 @@
 import json
 import test_tabs { BrowserTab, css, open_blank_tab }
 
+import ./rules/balls { Color }
 import ./rules/habit { Habit }
 import ./rules/helpers { row }
 import ./rules/round { Round }
 
 pub fn played(letters: Str, habit: Habit, guess: Habit) -> Round {
   Round { habit, balls: row(letters), guess }
+}
+
+pub fn spell(balls: [Color]) -> Text {
+  balls.map(color => if color == :gold { "G" } else { "B" }).join("")
 }
 
 pub fn open_saved(text: Str) -> BrowserTab {
@@ -43,11 +48,16 @@ pub fn open_after(rounds: List<Round>) -> BrowserTab {
 
 fn points_after(rounds: [Round]) -> Int { 30 + rounds.sum(round => round.points()) }
 
+fn middle(index: Int, columns: Int) -> (Int, Int) {
+  (25 + index % columns * 50, 25 + index / columns * 50)
+}
+
 // The balls that are drawn inside `scope`, as letters. They're read by where they stand.
 pub fn read_rack(tab: BrowserTab, scope: Str, columns: Int = 10) -> Text {
   var letters = ""
   for i in 0..tab.count(css("{scope} .ball")) {
-    at = "[cx='{25 + i % columns * 50}'][cy='{25 + i / columns * 50}']"
+    (x, y) = middle(i, columns)
+    at = "[cx='{x}'][cy='{y}']"
     expect tab.count(css("{scope} .ball{at}")) == 1
     letters.add(if tab.count(css("{scope} .ball.gold{at}")) == 1 { "G" } else { "B" })
   }
@@ -55,15 +65,47 @@ pub fn read_rack(tab: BrowserTab, scope: Str, columns: Int = 10) -> Text {
   letters
 }
 
-// Checks a rack's numbers, links and tally against its balls, without using the page's own
-// counting.
+// The lengths of a row's runs, worked out without the page's own counting.
+pub fn run_lengths(letters: Str) -> List<Int> {
+  spaced = letters.replace("GB", "G B").replace("BG", "B G")
+  spaced.words().list().map(run => Int(run.size))
+}
+
+// Checks that a rack shows these balls, with a link at each repeat, each run's length on its last
+// ball, and the same runs in its name for a screen reader.
+pub fn expect_rack(tab: BrowserTab, scope: Str, letters: Str, columns: Int = 10) {
+  expect read_rack(tab, scope, columns: columns) == letters
+  lengths = run_lengths(letters)
+  expect tab.texts(css("{scope} .run-length")) == lengths.filter(n => n > 1).map(n => "{n}")
+  expect tab.count(css("{scope} .repeat")) == letters.size - lengths.size
+
+  var end = 0, spoken = List<Text>()
+  for length in lengths {
+    color = if letters[end] == 'G' { "gold" } else { "blue" }
+    spoken.push("{length} {color}")
+    end += length
+    if length == 1 { continue }
+
+    (x, y) = middle(end - 1, columns)
+    expect tab.texts(css("{scope} .run-length.{color}[x='{x}'][y='{y}']")) == ["{length}"]
+    for i in end - length + 1..end {
+      (from, to) = (middle(i - 1, columns), middle(i, columns))
+      link = ".repeat.{color}[d^='M{from.0} {from.1}'][d$=' {to.1}H{to.0}']"
+      expect tab.count(css("{scope} {link}")) == 1
+    }
+  }
+
+  label = if spoken.is_empty() { "No balls yet" } else { spoken.join(", ") }
+  expect tab.count(css("{scope} svg[aria-label='{label}']")) == 1
+}
+
+// Checks a rack, and the tally under it, against its own balls.
 pub fn expect_counts_match(tab: BrowserTab, scope: Str, columns: Int = 10) {
   letters = read_rack(tab, scope, columns: columns)
-  spaced = letters.replace("GB", "G B").replace("BG", "B G")
-  lengths = spaced.words().list().map(run => Int(run.size))
+  expect_rack(tab, scope, letters, columns: columns)
+  lengths = run_lengths(letters)
   repeats = lengths.sum(length => length - 1)
-  expect tab.texts(css("{scope} .run-length")) == lengths.filter(n => n > 1).map(n => "{n}")
-  expect tab.count(css("{scope} .repeat")) == repeats
   expect tab.texts(css("{scope} .tally dd"))
     == ["{repeats}", "{max(lengths.size - 1, 0)}", "{lengths.max() else 0}"]
+  expect tab.texts(css("{scope} .tally dt")) == ["Repeats", "Switches", "Longest run"]
 }

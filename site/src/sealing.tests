@@ -2,7 +2,7 @@
 import json
 import test_tabs { BrowserTab, css, wait }
 
-import ./helpers { open_urn, played, sealed_game }
+import ./helpers { open_urn, played, sealed_game, spell }
 import ./rules/balls { Color }
 import ./rules/game { Game }
 import ./rules/habit { Habit }
@@ -68,7 +68,7 @@ type Filling = List<Color> where it.size <= 40
 
 // The stage has no handlers, so all of its markup can be compared, whatever the attribute.
 test "the stage's markup doesn't depend on what's sealed" (shown: Filling, truth: Habit) {
-  letters = shown.map(color => if color == :gold { "G" } else { "B" }).join("")
+  letters = spell(shown)
   one = sealed_game(truth, letters.pad_end(40, fill: 'G'), drawn: shown.size)
   for other_truth in Habit.all {
     other = sealed_game(other_truth, letters.pad_end(40, fill: 'B'), drawn: shown.size)
