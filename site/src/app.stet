@@ -18,6 +18,9 @@ claim before Game.bring_urn(_, seed) {
   any Random.bytes(_) returned bytes { bytes.le64(0) == seed }
 }
 
+// Starting over throws a sealed urn away, so the player has to have agreed to it.
+claim before session.start_over() { dialog.confirm returned true }
+
 table Screen | title: Str {
   play       | "Play"
   review     | "Review"
@@ -37,7 +40,16 @@ fn press(key: KeyEvent) {
   if @listener.press(key, keys.commands(session.current)) is some(move) { play.make_move(move) }
 }
 
-fn start_over() {
+action ask_to_start_over() {
+  skip if running
+
+  is_sure = await dialog.confirm(
+    "Start over?",
+    detail: "Your points and all your urns will be erased.",
+    accept: "Erase",
+    is_destructive: true,
+  )
+  if not is_sure { return }
   session.start_over()
   @screen = :play
 }
@@ -73,7 +85,7 @@ view Page() {
       <tabs.Panel id="screens">
         match @screen {
           :play => <Play game={game} on.look_in_mirror={@screen = :mirror}/>
-          :review => <Review rounds={game.rounds} on.start_over={start_over()}/>
+          :review => <Review rounds={game.rounds} on.start_over={ask_to_start_over()}/>
           :mirror => <Mirror rounds={game.rounds}/>
         }
       </tabs.Panel>

@@ -1,6 +1,4 @@
 // Every urn so far, with good judgment told apart from good luck.
-import widgets/dialog
-
 import ../rules/evidence
 import ../rules/round { Round, Verdict }
 import ./ledger { Ledger }
@@ -27,21 +25,10 @@ pub view Review(rounds: List<Round>, on.start_over) {
           "A guess is sensible if the balls you saw made it the favorite, or at least three "
           "quarters as likely as the favorite. What the urn turned out to be plays no part."
         </p>
-        <button on.click={if await confirm_start_over() { await on.start_over() }}>
-          "Start over"
-        </button>
+        <button on.click={on.start_over()}>"Start over"</button>
       </footer>
     }
   </section>
-}
-
-fn confirm_start_over() -> Bool {
-  await dialog.confirm(
-    "Start over?",
-    detail: "Your points and all your urns will be erased.",
-    accept: "Erase",
-    is_destructive: true,
-  )
 }
 
 fn summary(rounds: [Round]) -> Text {
