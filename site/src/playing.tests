@@ -14,6 +14,8 @@ test "a handful costs 5 points, even on a double click, and its run carries over
   wait(3s)
   expect read_rack(tab, ".stage") == "GGGBGGBBBBBBGGB"
   expect tab.texts(css(".run-length")) == ["3", "2", "6", "2"]
+  expect tab.texts(css(".stage [role=status]"))
+    == ["3 gold, 1 blue, 2 gold, 6 blue, 2 gold, 1 blue"]
   expect tab.texts(css(".purse")) == ["25 points"]
   expect tab.is_visible("Not sure? 25 balls are still inside.")
 

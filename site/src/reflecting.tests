@@ -1,6 +1,6 @@
 import test_tabs { BrowserTab, css, wait }
 
-import ./helpers { expect_counts_match, open_after, open_urn, played, read_rack }
+import ./helpers { expect_counts_match, open_after, open_urn, played, read_rack, run_lengths }
 import ./rules/round { Round }
 import ./views/mantel
 
@@ -56,10 +56,10 @@ test "a pick leaves the balls as they were, and the tallies and bars match them"
   expect letters.size == 100 and read_rack(tab, scope, columns: 20) == letters
   expect_counts_match(tab, scope, columns: 20)
 
-  spaced = letters.replace("GB", "G B").replace("BG", "B G")
-  runs = spaced.words().list()
-  bars = List.filled_by(6, i => runs.count(run => run.size == i + 1))
-    + [runs.count(run => run.size >= 7)]
+  lengths = run_lengths(letters)
+  bars = List.filled_by(6, i => lengths.count(length => length == i + 1))
+    + [lengths.count(length => length >= 7)]
+  expect tab.texts(css("{scope} .run-bars dt")) == ["1", "2", "3", "4", "5", "6", "7+"]
   expect tab.texts(css("{scope} .run-bars dd")) == bars.map(count => "{count}")
   style = tab.attribute(css("{scope} .run-bars div:first-child dd"), "style") else ""
   expect style.contains("--count: {bars[0]}")
@@ -75,6 +75,14 @@ test "the map places each urn by its repeat rate and guess, in the color of its 
   expect tab.count(css(".guess-map circle.fair[cx='55.6%']")) == 4
   lane = tab.attribute(css(".lane", text: "streaky"), "y") else ""
   expect tab.count(css(".guess-map circle.fair[cy='{lane}']")) == 1
+}
+
+test "the mirror goes on learning after the tenth urn" {
+  // The urns that were called fair have 26 repeats in 63 pairs.
+  tab = open_mirror(wary_of_streaks() + [played("GGGGGBBBBB", :fair, :fair)])
+  tab.click("A is the fair one")
+  expect tab.has_text(css("main"), "Your idea of fair made 41 repeats,")
+  expect tab.is_visible("To you, fair repeats 41% of the time")
 }
 
 test "someone who calls everything streaky gets a mirror too" {

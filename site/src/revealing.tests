@@ -24,9 +24,16 @@ test "each line follows its own habit's odds, above the balls that were shown" {
   expect ends_of_line(tab, "streaky") == "3.3,66.7 10.0,50.0 16.7,35.7 23.3,55.0 … 96.7,45.8"
   expect ends_of_line(tab, "fair") == "3.3,66.7 10.0,66.7 16.7,71.4 23.3,60.0 … 96.7,54.9"
   expect ends_of_line(tab, "choppy") == "3.3,66.7 10.0,83.3 16.7,92.9 23.3,85.0 … 96.7,99.3"
-  expect tab.count(css("polyline.fair.truth")) == 1
+  expect tab.count(css("polyline.fair.truth")) == 1 and tab.count(css(".truth")) == 1
   expect read_rack(tab, ".strip", columns: 15) == toss_up
   expect tab.attribute(css(".bought"), "x") == "66.7%"
+}
+
+test "the heading and the chart's key give each habit its own color" {
+  tab = open_toss_up()
+  expect tab.texts(css("h2 .fair, .key.fair")) == ["fair", "Fair 45%"]
+  expect tab.texts(css("h2 .streaky, .key.streaky")) == ["Streaky 54%"]
+  expect tab.texts(css("h2 .choppy, .key.choppy")) == ["Choppy 1%"]
 }
 
 test "the slider replays the evidence ball by ball" {
@@ -76,4 +83,10 @@ test "a streak is set against what a fair urn does" {
   expect tab.texts(css(".streak-note"))
     == ["In 10 balls, a fair urn makes a run of 4 or longer 46% of the time."]
   expect open_after([played("GBGGBGBBGB", :fair, :fair)]).count(css(".streak-note")) == 0
+}
+
+test "the balls that were bought count toward the chance of a streak" {
+  // Of the 32,768 rows of fifteen, 1,974 have no run of three.
+  expect open_toss_up().texts(css(".streak-note"))
+    == ["In 15 balls, a fair urn makes a run of 3 or longer 94% of the time."]
 }

@@ -36,6 +36,12 @@ test "the urns are listed newest first" {
   expect read_rack(tab, "tbody tr:nth-child(10)", columns: 20) == "GBGBGBGBGBGGBGB"
 }
 
+test "a strip has room for a shelf that's only partly full" {
+  tab = open_after([played("GGBGB".repeat(5), :fair, :fair)])
+  tab.click("Review")
+  expect tab.attribute(css("tbody .strip"), "viewBox") == "0 0 1000 100"
+}
+
 test "an old urn's reveal can be opened again" {
   tab = open_review()
   tab.click("Replay urn 2")

@@ -2,7 +2,7 @@
 import json
 import test_tabs { BrowserTab, css, wait }
 
-import ./helpers { open_urn, played, sealed_game, spell }
+import ./helpers { open_after, open_urn, played, sealed_game, spell }
 import ./rules/balls { Color }
 import ./rules/game { Game }
 import ./rules/habit { Habit }
@@ -17,8 +17,8 @@ const attributes = """
   fill stroke stroke-width opacity offset stop-color
   """
 
-// A line for each element from `path` down, and for each of those attributes that it has. The
-// inside of the stage is left to its own test, below.
+// A line for each element from `path` down, and for each of those attributes that it has. It leaves
+// out the inside of the stage, which has its own test below, and the balls in a strip.
 fn outline(tab: BrowserTab, path: Str, names: [Str]) -> List<Text> {
   var lines: List<Text> = [path]
   for name in names {
@@ -28,7 +28,7 @@ fn outline(tab: BrowserTab, path: Str, names: [Str]) -> List<Text> {
     if not (name == "id" and value.starts_with("table-")) { lines.push("{path} {name}={value}") }
   }
 
-  children = tab.count(css("{path}:not(.stage) > *"))
+  children = tab.count(css("{path}:not(.stage):not(.strip) > *"))
   if children == 0 { return lines }
   below = names.filter(name => tab.count(css("{path} [{name}]")) > 0)
   for i in 1..=children {
@@ -74,4 +74,23 @@ test "the stage's markup doesn't depend on what's sealed" (shown: Filling, truth
     other = sealed_game(other_truth, letters.pad_end(40, fill: 'B'), drawn: shown.size)
     expect Stage.html(json.decode<Game>(one)) == Stage.html(json.decode<Game>(other))
   }
+}
+
+test "before a pick, the mirror's markup is the same whichever row is fair" with test_tabs {
+  set_time_limit(120s)
+  tab = open_after(List.filled(10, played("GGBBGGBGBG", :choppy, :fair)))
+  tab.click("Mirror")
+
+  // A strip's label reads out its balls, which differ from deal to deal.
+  names = attributes.words().list().filter(name => name != "aria-label")
+  var outlines = Set<List<Text>>(), outcomes = Set<Bool>()
+  for _ in 0..14 {
+    outlines.add(outline(tab, "main", names))
+    tab.click("A is the fair one")
+    outcomes.add(tab.is_visible("A: Truly fair"))
+    if outcomes.size == 2 { break }
+    tab.click("Deal another pair")
+  }
+
+  expect (outcomes.size, outlines.size) == (2, 1)
 }
