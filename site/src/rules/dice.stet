@@ -1,5 +1,5 @@
-// The luck that goes into an urn. Nothing here knows what a roll will be used for, so the rules
-// that turn rolls into habits and balls can be proved for every way that the dice could fall.
+// The luck that goes into an urn. It's kept apart from the rules that turn rolls into habits and
+// balls, so that those can be proved for every way that the dice could fall.
 import random { Rng }
 
 import ./terms
