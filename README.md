@@ -20,35 +20,57 @@ tried only in Chromium.
 
 ## The rules that it keeps
 
-The rules and their claims are in site/src/rules. A proof covers the calls that return, and none
-covers what a view draws.
+The rules and their claims are in site/src/rules, and two claims about the whole page are in
+site/src/app.stet. A proof covers the calls that return, and it's proved that no move, count or
+verdict panics. No proof covers what a view draws. Tests read back its text, classes and positions,
+but nothing checks the colors that the style sheets give to those classes.
 
 **Run lengths and repeat counts match the balls that were shown.** No count is stored.
 
-- Proved, for any row: its runs cover it exactly, each is one color, and none could be longer. The
-  counts of repeats and switches, and the longest run, are right.
-- Only tested: that the page counts the same balls that it draws. Tests read the balls back from the
-  picture, as each one comes out, and count them again.
+- Proved, for any row: its runs cover it exactly, each is one color, and none could be longer. Their
+  lengths, the counts of repeats and switches, and the longest run are right.
+- Only tested: that the page counts the same balls that it draws, and puts each link and length on
+  the right ball. Tests read the balls back from the stage, the chart, the review and the mirror,
+  and count them again.
 
 **A sensible guess that was unlucky is told apart from a guess against the evidence.**
 
-- Proved: a guess is judged sensible exactly when the balls that were seen make it at least three
+- Proved: a guess is judged sensible exactly when the balls that came out make it at least three
   quarters as likely as every other habit. The true habit never affects that, and the best guess is
   never blamed. The chances that are weighed are those of the rule that picks each next ball, given
   an even die.
-- Only tested: the percentages, the chart, the wording and the review's totals.
+- Only tested: that the reveal, the review's totals, its table, its replays and the shelf of small
+  urns give the sensible look to just the sensible guesses. So are the percentages, the chart, the
+  wording and the totals themselves, and that a guess applies only to the urn that its tab showed.
 
 **An urn's habit is fixed before its first draw.**
 
-- Proved: an urn has its habit before any ball is shown. No draw, purchase or guess changes it, the
-  opened urn has that habit and just the balls that were seen, and no move rewrites an earlier round.
-- Only tested: that a reload or a second tab keeps the same urn, that the screen doesn't give the
-  habit away, and that habits and balls come up as often as stated. The habit is in the browser's
-  storage, so someone who opens the developer tools can peek.
+- Proved: each new urn's seed comes from the browser's random bytes. That seed's dice alone pick its
+  habit, and that same habit makes all 40 of its balls, by the stated odds, before any is shown.
+- Proved: no draw, purchase or guess changes the habit or the balls, which come out in order, one at
+  a time. Only a guess opens the urn, which then has that habit and just the balls that came out. No
+  move rewrites an earlier round, and Start over waits for a yes in a dialog.
+- Only tested: that the dice are even and differ from seed to seed, that the urn is saved before its
+  first ball, and that a reload or a second tab keeps it. The proofs are about a game's moves, and
+  don't stop session.stet from replacing the whole game. A saved urn's habit and balls are taken on
+  trust.
 
-It's also proved that the points add up and never go below zero, and that the mirror's row has
-exactly as many repeats as it's asked for. Working out that number from your guesses is only tested,
-and so is the fairness of the row beside it.
+**The page doesn't give a sealed habit away.**
+
+- Proved: the balls on the table, the points, the urn's number and the moves that are allowed don't
+  depend on the habit or on the balls still inside, and there's no reveal while the urn is sealed.
+- Refused by the compiler, through package.stet: a view that opens an urn, draws or guesses on a
+  copy, reads the browser's storage or calls one of the JSON encoders that are listed there.
+- Only tested: any other leak, such as through a method that's added later. Tests compare urns that
+  differ only in what's sealed. They compare all of the stage's markup, and elsewhere the text, the
+  nesting of the elements and a list of attributes, which has `class` but not `style`.
+- The habit is in the browser's storage, so someone who opens the developer tools can peek.
+
+It's also proved that the points add up and never go below zero, and that once the balls are out, a
+guess is always taken, and so is a purchase if there are 5 points and 5 balls left. The mirror's
+fair row is proved to be a coin toss for each of its seed's first 100 rolls, whatever you guessed,
+and the other row to have exactly as many repeats as it's asked for. Working out that number from
+your guesses is only tested, and so is hiding which row is which.
 
 ## Choices that the brief left open
 
@@ -56,6 +78,8 @@ and so is the fairness of the row beside it.
 - **Your idea of fair** is the repeat rate across the urns that you called fair. If there are none,
   it's halfway between your choppy and streaky guesses, with 0% or 100% for one that you never made.
   After only ten urns it's a rough estimate. The fair row is never picked for effect.
+- **A tab that has fallen behind** another, as a frozen one can, ignores its next guess or purchase
+  and shows the newest game.
 - **There's no last urn.** Start over, in the review, erases the game. A saved game that can't be
   read, or whose points don't add up, is replaced by a new one.
 
