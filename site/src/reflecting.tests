@@ -70,6 +70,7 @@ test "the map places each urn by its repeat rate and guess, in the color of its 
   tab.click("A is the fair one")
   expect tab.is_visible("To you, fair repeats 33% of the time")
   expect tab.has_text(css(".reading"), "Your rate comes from the 6 urns you called fair.")
+  expect tab.has_text(css(".reading"), "streakier than you expect. Most people lean your way.")
   expect tab.attribute(css(".yours"), "x1") == "33%"
   expect tab.count(css(".guess-map circle.choppy[cx='33.3%']")) == 6
   expect tab.count(css(".guess-map circle.fair[cx='55.6%']")) == 4
@@ -90,6 +91,18 @@ test "someone who calls everything streaky gets a mirror too" {
   tab.click("B is the fair one")
   expect tab.is_visible("To you, fair repeats 44% of the time")
   expect tab.has_text(css(".reading"), "You haven’t called an urn fair yet")
+}
+
+// Ten balls can come no nearer to a half than four or five repeats in nine pairs.
+test "someone who always backed the favorite isn't told that they misjudge chance" {
+  (letters, rate) = each(("GGBBGGBBGB", "44%"), ("GGGBBGGBBG", "56%"))
+  tab = open_mirror(
+    List.filled(3, played(letters, :fair, :fair))
+      + List.filled(7, played("GGGGGBBBBB", :streaky, :streaky))
+  )
+  tab.click("A is the fair one")
+  expect tab.is_visible("To you, fair repeats {rate} of the time")
+  expect not tab.has_text(css(".reading"), "Most people lean")
 }
 
 test "the tenth guess opens the way to the mirror" {
