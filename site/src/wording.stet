@@ -2,6 +2,7 @@
 import ./rules/balls { Color }
 import ./rules/evidence
 import ./rules/habit { Habit }
+import ./rules/intuition
 import ./rules/round { Round }
 import ./rules/streaks
 
@@ -74,11 +75,11 @@ pub fn streak_note(row: [Color]) -> Text? {
 pub fn rate(share: F64) -> Text { "{whole_percent(share)}%" }
 
 // How the player's idea of fair differs from the real thing, as the end of a sentence.
-pub fn leaning(fair_rate: F64) -> Str {
-  match whole_percent(fair_rate) {
-    0..=44 => "real randomness is streakier than you expect. Most people lean your way."
-    45..=55 => "you’re close. Most people expect fewer streaks than chance really makes."
-    else => "you allow more streaks than chance makes. Most people lean the other way."
+pub fn leaning(fair_rate: F64, rounds: [Round]) -> Str {
+  match intuition.lean(whole_percent(fair_rate), rounds) {
+    :too_few_streaks => "real randomness is streakier than you expect. Most people lean your way."
+    :about_right => "you’re close. Most people expect fewer streaks than chance really makes."
+    :too_many_streaks => "you allow more streaks than chance makes. Most people lean the other way."
   }
 }
 

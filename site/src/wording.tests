@@ -10,7 +10,10 @@ test "a toss-up is explained as one" {
 }
 
 test "a rate within five points of a half is close" {
-  expect leaning(0.44).contains("streakier than you expect")
-  expect leaning(0.45).contains("you’re close") and leaning(0.55).contains("you’re close")
-  expect leaning(0.56).contains("you allow more streaks")
+  wary = [Round { habit: :fair, balls: row("GGGBBGGBBG"), guess: :streaky }]
+  lax = [Round { habit: :fair, balls: row("GGGGGBBBBB"), guess: :fair }]
+  expect leaning(0.44, wary).contains("streakier than you expect")
+  expect leaning(0.45, wary).contains("you’re close")
+    and leaning(0.55, lax).contains("you’re close")
+  expect leaning(0.56, lax).contains("you allow more streaks")
 }

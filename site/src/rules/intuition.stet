@@ -3,6 +3,7 @@ import random { Rng }
 
 import ./balls { Color, pairs, repeats }
 import ./dice
+import ./evidence
 import ./habit { Habit }
 import ./round { Round }
 
@@ -22,6 +23,37 @@ pub fn repeat_rate(rounds: [Round], guess: Habit) -> F64? {
 pub fn fair_rate(rounds: [Round]) -> F64 {
   if repeat_rate(rounds, :fair) is some(rate) { return rate }
   ((repeat_rate(rounds, :choppy) else 0.0) + (repeat_rate(rounds, :streaky) else 1.0)) / 2.0
+}
+
+// What the mirror says that the player expects of chance.
+pub type Lean = too_few_streaks | about_right | too_many_streaks
+
+// `percent` is the repeat rate that looks fair to the player, as the page shows it.
+pub fn lean(percent: Int, rounds: [Round]) -> Lean {
+  claim (result == :about_right) == (45 <= percent <= 55)
+
+  // Nobody is told that they misjudge chance, unless the review faults a guess that erred that way.
+  claim if result == :too_few_streaks {
+    percent < 50 and any round in rounds { is_misjudged_as(round, :streaky, :choppy) }
+  }
+
+  claim if result == :too_many_streaks {
+    percent > 50 and any round in rounds { is_misjudged_as(round, :choppy, :streaky) }
+  }
+
+  if percent < 45 {
+    :too_few_streaks
+  } else if percent > 55 {
+    :too_many_streaks
+  } else {
+    :about_right
+  }
+}
+
+// The guess went against the evidence, toward one end of the scale or away from the other.
+spec fn is_misjudged_as(round: Round, toward: Habit, away_from: Habit) -> Bool {
+  not round.verdict().is_sensible
+    and (round.guess == toward or evidence.favorite(round.balls) == away_from)
 }
 
 // A row with exactly this many repeats. Every way of placing them is equally likely.

@@ -34,7 +34,7 @@ pub view GuessMap(rounds: [Round]) {
   <section class="guess-map panel">
     <div class="reading">
       <h2>"To you, fair repeats {wording.rate(rate)} of the time"</h2>
-      <p>"A fair urn repeats 50% of the time, so {wording.leaning(rate)}"</p>
+      <p>"A fair urn repeats 50% of the time, so {wording.leaning(rate, rounds)}"</p>
       <p class="muted">{wording.basis(rounds)}</p>
     </div>
     <figure>
