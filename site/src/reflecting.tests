@@ -103,6 +103,7 @@ test "someone who always backed the favorite isn't told that they misjudge chanc
   tab.click("A is the fair one")
   expect tab.is_visible("To you, fair repeats {rate} of the time")
   expect not tab.has_text(css(".reading"), "Most people lean")
+  expect tab.has_text(css(".reading"), "it may just be the luck of the urns")
 }
 
 test "the tenth guess opens the way to the mirror" {

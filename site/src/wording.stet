@@ -80,6 +80,7 @@ pub fn leaning(fair_rate: F64, rounds: [Round]) -> Str {
     :too_few_streaks => "real randomness is streakier than you expect. Most people lean your way."
     :about_right => "you’re close. Most people expect fewer streaks than chance really makes."
     :too_many_streaks => "you allow more streaks than chance makes. Most people lean the other way."
+    :unclear => "there’s a gap, but it may just be the luck of the urns that you were dealt."
   }
 }
 

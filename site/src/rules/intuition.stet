@@ -26,7 +26,7 @@ pub fn fair_rate(rounds: [Round]) -> F64 {
 }
 
 // What the mirror says that the player expects of chance.
-pub type Lean = too_few_streaks | about_right | too_many_streaks
+pub type Lean = too_few_streaks | about_right | too_many_streaks | unclear
 
 // `percent` is the repeat rate that looks fair to the player, as the page shows it.
 pub fn lean(percent: Int, rounds: [Round]) -> Lean {
@@ -41,13 +41,20 @@ pub fn lean(percent: Int, rounds: [Round]) -> Lean {
     percent > 50 and any round in rounds { is_misjudged_as(round, :choppy, :streaky) }
   }
 
-  if percent < 45 {
-    :too_few_streaks
-  } else if percent > 55 {
-    :too_many_streaks
-  } else {
-    :about_right
-  }
+  if 45 <= percent <= 55 { return :about_right }
+
+  // The rate also depends on which urns came up, so most of the mistakes have to point its way.
+  too_streaky = rounds.count(round => slip(round) > 0)
+  too_choppy = rounds.count(round => slip(round) < 0)
+  if percent < 50 and too_streaky > too_choppy { return :too_few_streaks }
+  if percent > 50 and too_choppy > too_streaky { return :too_many_streaks }
+  :unclear
+}
+
+// How much streakier the guess was than the balls, or 0 if it was sensible.
+fn slip(round: Round) -> Int {
+  if round.verdict().is_sensible { return 0 }
+  round.guess.repeat_chance - evidence.favorite(round.balls).repeat_chance
 }
 
 // The guess went against the evidence, toward one end of the scale or away from the other.

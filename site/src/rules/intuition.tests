@@ -20,6 +20,13 @@ test "someone who calls nothing fair still has an idea of it" {
   expect fair_rate([choppy]) == 0.5625
 }
 
+test "a lean is found when most of the mistakes point the same way as the rate" {
+  (wary, lax) = (called(:fair, "GBGBGBGBGB"), called(:fair, "GGGGGBBBBB"))
+  histories: List<List<Round>> = [[wary, lax, wary], [wary, lax], [lax, wary, lax]]
+  expect histories.map(rounds => lean(30, rounds)) == [:too_few_streaks, :unclear, :unclear]
+  expect histories.map(rounds => lean(70, rounds)) == [:unclear, :unclear, :too_many_streaks]
+}
+
 test "the oddest ideas get their row, and don't touch the fair one" (seed: u64) {
   solid = Lineup([called(:fair, "GGGGGGGGGG")], seed)
   striped = Lineup([called(:fair, "GBGBGBGBGB")], seed)
