@@ -51,7 +51,7 @@ test "the habit and balls that are saved before the first draw are the ones reve
   tab = open_tab("/")
   for guess in Habit.all {
     expect read_rack(tab, ".stage") == ""
-    saved = json.parse(tab.stored(:local, "game") else "")
+    saved = json.parse(tab.stored(:unsent, "game") else "")
     for _ in 0..2 {
       wait(1s)
       tab.reload()

@@ -1,6 +1,6 @@
 // Ways to open the page on a game whose balls are known, and to read the balls back off it.
 import json
-import test_tabs { BrowserTab, css, open_blank_tab }
+import test_tabs { BrowserTab, css, open_tab }
 
 import ./rules/balls { Color }
 import ./rules/habit { Habit }
@@ -15,10 +15,11 @@ pub fn spell(balls: [Color]) -> Text {
   balls.map(color => if color == :gold { "G" } else { "B" }).join("")
 }
 
+// A test can't reach the :unsent area until the page is open.
 pub fn open_saved(text: Str) -> BrowserTab {
-  tab = open_blank_tab()
-  tab.store(:local, "game", text)
-  tab.visit("/")
+  tab = open_tab("/")
+  tab.store(:unsent, "game", text, is_heard: false)
+  tab.reload()
   tab
 }
 

@@ -1,4 +1,4 @@
-import test_tabs { css, open_tab, role, wait }
+import test_tabs { css, open_blank_tab, open_tab, role, wait }
 
 import ./helpers { expect_counts_match, open_saved, open_urn, played, read_rack, sealed_game }
 import ./rules/habit { Habit }
@@ -113,7 +113,7 @@ test "a tab that has fallen behind catches up, and makes no move on an urn that 
   // While this tab is frozen, another opens that urn and pours the next.
   earlier = played("GGGGGBBBBB", :streaky, :fair)
   newer = sealed_game(:choppy, "GBGBGBGBGB", rounds: [earlier], drawn: 10)
-  tab.store(:local, "game", newer, is_heard: false)
+  tab.store(:unsent, "game", newer, is_heard: false)
   expect read_rack(tab, ".stage") == "GGGGGBBBBB"
 
   tab.click(each("Streaky", buy))
@@ -129,6 +129,23 @@ test "a saved game that's damaged or doesn't add up is replaced by a new one" {
   tab = open_saved(each("not a game", `{"rounds": [], "points": 9000}`))
   wait(3s)
   expect tab.texts(css(".purse")) == ["30 points"] and tab.is_enabled("Fair")
+}
+
+test "a game from an earlier version of the page goes on, until it's erased" {
+  tab = open_blank_tab()
+  earlier = played("GGGGGBBBBB", :streaky, :streaky)
+  tab.store(:local, "game", sealed_game(:fair, "GGBGBBBGBG", rounds: [earlier], drawn: each(4, 10)))
+  tab.visit("/")
+  wait(3s)
+  expect read_rack(tab, ".stage") == "GGBGBBBGBG"
+  tab.click("Fair")
+  tab.reload()
+  expect tab.texts(css(".purse, .urn-number, h2")) == ["230 points", "Urn 2", "It was fair"]
+
+  for label in ["Review", "Start over", "Erase"] { tab.click(label) }
+  tab.reload()
+  expect tab.texts(css(".purse, .urn-number")) == ["30 points", "Urn 1"]
+  expect not (tab.stored(:local, "game") else "").contains("gold")
 }
 
 test "the game goes on when the browser can't save it" {

@@ -7,7 +7,10 @@ import ./rules/habit { Habit }
 
 const time_between_balls = 250ms
 
-live saved = storage.slot("game", Game())
+// Only the :unsent area outlasts a crash. A game that an earlier version of the page kept in :local
+// stands in until there's one there.
+live earlier = storage.slot("game", Game())
+live saved = storage.slot("game", @earlier.value, area: :unsent)
 pub live current = @saved.value
 
 pub fn bring_urn() {
@@ -27,7 +30,10 @@ pub fn guess(choice: Habit) {
   @saved.change(it => if it == seen { it.guess(choice) })
 }
 
-pub fn start_over() { @saved.set(Game()) }
+pub fn start_over() {
+  @saved.set(Game())
+  @earlier.set(Game())
+}
 
 task bring_first_urn {
   run while @current.urn is none and @current.rounds.is_empty()
