@@ -36,7 +36,7 @@ live has_just_earned_mirror =
 
 // A key that's held down counts once, or it would go on spending points.
 fn press(key: KeyEvent) {
-  if @screen != :play or key.repeat { return }
+  if @screen != :play or session.is_unreadable or key.repeat { return }
   if @listener.press(key, keys.commands(session.current)) is some(move) { play.make_move(move) }
 }
 
@@ -79,11 +79,14 @@ view Page() {
       >
         view label(item) { {item.title} }
       </tabs.Tabs>
-      <p class="purse"><strong>{game.points.with_commas()}</strong>" points"</p>
+      if not session.is_unreadable {
+        <p class="purse"><strong>{game.points.with_commas()}</strong>" points"</p>
+      }
     </header>
     <main>
       <tabs.Panel id="screens">
         match @screen {
+          _ if session.is_unreadable => <Unreadable/>
           :play => <Play game={game} on.look_in_mirror={@screen = :mirror}/>
           :review => <Review rounds={game.rounds} on.start_over={ask_to_start_over()}/>
           :mirror => <Mirror rounds={game.rounds}/>
@@ -94,4 +97,15 @@ view Page() {
     <toasts.ToastList/>
     <tooltips.Tooltips/>
   </div>
+}
+
+view Unreadable() {
+  <section class="panel" role="alert">
+    <h2>"Your saved game can’t be read"</h2>
+    <p class="muted">
+      "It has been left as it is. If a newer version of this page saved it, a reload will bring it "
+      "back."
+    </p>
+    <p><button on.click={ask_to_start_over()}>"Start over"</button></p>
+  </section>
 }

@@ -1,5 +1,5 @@
 // A saved game may be damaged, or written by a version of the page that this one can't follow.
-import test_tabs { css, wait }
+import test_tabs { TabStorageArea, css, wait }
 
 import ./helpers { open_saved, open_urn, played, sealed_game }
 
@@ -34,4 +34,17 @@ test "no pour, move or reload writes over such a game, even in a tab that hasn't
   tab.store(:unsent, "game", sound_game())
   tab.click("Fair")
   expect tab.texts(css(".purse")) == ["230 points"]
+}
+
+test "a game that's damaged or doesn't add up is replaced by a new one, once the player agrees" {
+  text = each("not a game", `{"rounds": [], "points": 9000}`)
+  area = each(TabStorageArea.unsent, TabStorageArea.local)
+  tab = open_saved(text, area: area)
+  tab.set_storage_full(each(false, true))
+  for label in ["Start over", "Cancel"] { tab.click(label) }
+  expect tab.stored(area, "game") == text and tab.count(css(".purse")) == 0
+
+  for label in ["Start over", "Erase"] { tab.click(label) }
+  wait(3s)
+  expect tab.texts(css(".purse")) == ["30 points"] and tab.is_enabled("Fair")
 }

@@ -1,6 +1,6 @@
 // Ways to open the page on a game whose balls are known, and to read the balls back off it.
 import json
-import test_tabs { BrowserTab, css, open_tab }
+import test_tabs { BrowserTab, TabStorageArea, css, open_tab }
 
 import ./rules/balls { Color }
 import ./rules/habit { Habit }
@@ -16,9 +16,10 @@ pub fn spell(balls: [Color]) -> Text {
 }
 
 // A test can't reach the :unsent area until the page is open.
-pub fn open_saved(text: Str) -> BrowserTab {
+pub fn open_saved(text: Str, area: TabStorageArea = :unsent) -> BrowserTab {
   tab = open_tab("/")
-  tab.store(:unsent, "game", text, is_heard: false)
+  tab.store(:unsent, "game", none, is_heard: false)
+  tab.store(area, "game", text, is_heard: false)
   tab.reload()
   tab
 }

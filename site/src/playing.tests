@@ -1,4 +1,4 @@
-import test_tabs { css, open_blank_tab, open_tab, role, wait }
+import test_tabs { css, open_tab, role, wait }
 
 import ./helpers { expect_counts_match, open_saved, open_urn, played, read_rack, sealed_game }
 import ./rules/habit { Habit }
@@ -125,17 +125,10 @@ test "a tab that has fallen behind catches up, and makes no move on an urn that 
   expect tab.texts(css(".verdict h3")) == ["Sensible and right"]
 }
 
-test "a saved game that's damaged or doesn't add up is replaced by a new one" {
-  tab = open_saved(each("not a game", `{"rounds": [], "points": 9000}`))
-  wait(3s)
-  expect tab.texts(css(".purse")) == ["30 points"] and tab.is_enabled("Fair")
-}
-
 test "a game from an earlier version of the page goes on, until it's erased" {
-  tab = open_blank_tab()
-  earlier = played("GGGGGBBBBB", :streaky, :streaky)
-  tab.store(:local, "game", sealed_game(:fair, "GGBGBBBGBG", rounds: [earlier], drawn: each(4, 10)))
-  tab.visit("/")
+  rounds = [played("GGGGGBBBBB", :streaky, :streaky)]
+  text = sealed_game(:fair, "GGBGBBBGBG", rounds: rounds, drawn: each(4, 10))
+  tab = open_saved(text, area: :local)
   wait(3s)
   expect read_rack(tab, ".stage") == "GGBGBBBGBG"
   tab.click("Fair")

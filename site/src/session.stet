@@ -13,30 +13,46 @@ live earlier = storage.slot("game", Game())
 live saved = storage.slot("game", @earlier.value, area: :unsent)
 pub live current = @saved.value
 
+// If the browser can't save, starting over leaves the old text there, and the game has to go on.
+pub live is_unreadable = not @saved.has_failed
+  and (@saved.is_unreadable or (@saved.found is none and @earlier.is_unreadable))
+
+// Every move comes through here. One that was made on the stand-in for an unreadable game would be
+// saved over that game.
+fn make_move(move: pure fn(edit Game)) {
+  @saved.read_again()
+  if not @is_unreadable { @saved.change(move) }
+}
+
+fn new_seed() -> u64 { Random.bytes(8).load_le64(0) }
+
 pub fn bring_urn() {
-  seed = Random.bytes(8).load_le64(0)
-  @saved.change(it => it.bring_urn(seed))
+  seed = new_seed()
+  make_move(it => it.bring_urn(seed))
 }
 
 // A tab that was frozen may be showing an older game than the one that's saved. Its purchase or
 // guess was meant for other balls, so it only catches up.
 pub fn buy_handful() {
   seen = @current
-  @saved.change(it => if it == seen { it.buy_handful() })
+  make_move(it => if it == seen { it.buy_handful() })
 }
 
 pub fn guess(choice: Habit) {
   seen = @current
-  @saved.change(it => if it == seen { it.guess(choice) })
+  make_move(it => if it == seen { it.guess(choice) })
 }
 
+// The new game has its urn already, since a slot won't replace unreadable text with its default.
 pub fn start_over() {
-  @saved.set(Game())
+  var game = Game()
+  game.bring_urn(new_seed())
+  @saved.set(game)
   @earlier.set(Game())
 }
 
 task bring_first_urn {
-  run while @current.urn is none and @current.rounds.is_empty()
+  run while @current.urn is none and @current.rounds.is_empty() and not @is_unreadable
 
   bring_urn()
 }
@@ -46,6 +62,6 @@ task pour {
 
   loop {
     await sleep(time_between_balls)
-    @saved.change(it => it.draw())
+    make_move(it => it.draw())
   }
 }
