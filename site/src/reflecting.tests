@@ -78,6 +78,13 @@ test "the map places each urn by its repeat rate and guess, in the color of its 
   expect tab.count(css(".guess-map circle.fair[cy='{lane}']")) == 1
 }
 
+test "a sixth urn with the same rate and guess doesn't hide the first" {
+  tab = open_mirror(wary_of_streaks())
+  tab.click("A is the fair one")
+  lane = tab.attribute(css(".lane", text: "fair"), "y") else ""
+  expect tab.count(css(".guess-map circle[cy='{lane}']")) == 1
+}
+
 test "the mirror goes on learning after the tenth urn" {
   // The urns that were called fair have 26 repeats in 63 pairs.
   tab = open_mirror(wary_of_streaks() + [played("GGGGGBBBBB", :fair, :fair)])
