@@ -1,6 +1,9 @@
+import random
 import test_tabs { BrowserTab, css, wait }
 
 import ./helpers { expect_counts_match, open_after, open_urn, played, read_rack, run_lengths }
+import ./rules/dice
+import ./rules/habit { Habit }
 import ./rules/round { Round }
 import ./views/mantel
 
@@ -83,6 +86,46 @@ test "a sixth urn with the same rate and guess doesn't hide the first" {
   tab.click("A is the fair one")
   lane = tab.attribute(css(".lane", text: "fair"), "y") else ""
   expect tab.count(css(".guess-map circle[cy='{lane}']")) == 1
+}
+
+// How many urns someone could count in a lane: one for each place with a dot, and any that a label
+// such as "+3" adds.
+fn urns_in_lane(tab: BrowserTab, guess: Habit) -> Int {
+  middle = height_of(tab, css(".lane", text: guess.name), "y")
+  var places = Set<(Text?, Int)>(), added = 0
+  for i in 1..=tab.count(css(".guess-map svg > *")) {
+    child = ":nth-child({i})"
+    (dot, label) = (css(".guess-map circle{child}"), css(".guess-map .more{child}"))
+    if tab.count(dot) == 1 and (height_of(tab, dot, "cy") - middle).abs() < 28 {
+      places.add((tab.attribute(dot, "cx"), height_of(tab, dot, "cy")))
+    }
+
+    if tab.count(label) == 1 and height_of(tab, label, "y") == middle {
+      added += tab.texts(label)[0].to_int() else panic("a label is a number")
+    }
+  }
+
+  places.size + added
+}
+
+fn height_of(tab: BrowserTab, target: Str, attribute: Str) -> Int {
+  tab.attribute(target, attribute)?.to_int() else panic("a height is a number")
+}
+
+test "every urn can be counted on the map, however long the game" {
+  set_time_limit(120s)
+  var rng = random.new(1)
+  rounds = List.filled_by(each(10, 60, 200), i => {
+    truth = Habit.all[rng.below(3)]
+    balls = truth.draw(dice.roll(if i % 10 == 0 { 15 } else { 10 }, edit rng))
+    Round { habit: truth, balls, guess: Habit.all[rng.below(3)] }
+  })
+
+  tab = open_mirror(rounds)
+  tab.click("A is the fair one")
+  for guess in Habit.all {
+    expect urns_in_lane(tab, guess) == rounds.count(round => round.guess == guess)
+  }
 }
 
 test "the mirror goes on learning after the tenth urn" {
