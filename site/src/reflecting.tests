@@ -75,7 +75,8 @@ test "the map places each urn by its repeat rate and guess, in the color of its 
   expect tab.has_text(css(".reading"), "Your rate comes from the 6 urns you called fair.")
   expect tab.has_text(css(".reading"), "streakier than you expect. Most people lean your way.")
   expect tab.attribute(css(".yours"), "x1") == "33%"
-  expect tab.count(css(".guess-map circle.choppy[cx='33.3%']")) == 6
+  expect tab.count(css(".guess-map circle.choppy[cx='33.3%']")) == 5
+  expect tab.texts(css(".guess-map .more[x^='33.3']")) == ["+1"]
   expect tab.count(css(".guess-map circle.fair[cx='55.6%']")) == 4
   lane = tab.attribute(css(".lane", text: "streaky"), "y") else ""
   expect tab.count(css(".guess-map circle.fair[cy='{lane}']")) == 1

@@ -8,24 +8,21 @@ import ../wording
 const lane_height = 56
 const height = lane_height * 3
 
-// Urns with the same rate and guess take these offsets in turn, so as not to hide each other.
+// A crowd's latest urns take these offsets, so as not to hide each other, and the rest are counted.
 const offsets = [0, -10, 10, -20, 20]
-
-data Dot { percent: F64, y: Int, habit: Habit }
 
 fn lane_middle(guess: Habit) -> Int { Int(guess) * lane_height + lane_height / 2 }
 
-fn dots(rounds: [Round]) -> List<Dot> {
-  var placed = List<Dot>(), crowds = Map<(Habit, Int), Int>()
-  for round in rounds {
-    percent = F64(100 * repeats(round.balls)) / F64(pairs(round.balls))
-    edit crowd = crowds.get_or_insert((round.guess, percent.to_int_clamped(0, 100)), 0)
-    y = lane_middle(round.guess) + offsets[crowd % offsets.size]
-    placed.push(Dot { percent, y, habit: round.habit })
-    crowd += 1
+fn repeat_percent(round: Round) -> F64 { F64(100 * repeats(round.balls)) / F64(pairs(round.balls)) }
+
+// The urns that have the same guess and the same whole percentage, newest first.
+fn crowds(rounds: [Round]) -> List<List<Round>> {
+  var found = Map<(Habit, Int), List<Round>>()
+  for round in reverse rounds {
+    found.get_or_insert((round.guess, repeat_percent(round).to_int_clamped(0, 100)), []).push(round)
   }
 
-  placed
+  found.values()
 }
 
 pub view GuessMap(rounds: [Round]) {
@@ -42,9 +39,7 @@ pub view GuessMap(rounds: [Round]) {
         <Axes/>
         <line class="yours" x1={wording.rate(rate)} x2={wording.rate(rate)} y2={height}/>
         <text class="you" x={wording.rate(rate)} y="-10">"you"</text>
-        for i, dot in dots(rounds) key i {
-          <circle class="{dot.habit.name}" cx="{dot.percent.to_fixed(1)}%" cy={dot.y} r="6"/>
-        }
+        for i, crowd in crowds(rounds) key i { <Crowd rounds={crowd}/> }
       </svg>
       <figcaption class="muted">
         "Each dot is an urn, placed by how often it repeated. It was really "
@@ -55,6 +50,19 @@ pub view GuessMap(rounds: [Round]) {
       </figcaption>
     </figure>
   </section>
+}
+
+view Crowd(rounds: [Round]) {
+  y = lane_middle(rounds[0].guess)
+  drawn = min(rounds.size, offsets.size)
+
+  for i, round in rounds[..drawn] key i {
+    x = repeat_percent(round).to_fixed(1)
+    <circle class="{round.habit.name}" cx="{x}%" cy={y + offsets[i]} r="6"/>
+  }
+  if rounds.size > drawn {
+    <text class="more" x="{repeat_percent(rounds[0])}%" dx="7" y={y}>"+{rounds.size - drawn}"</text>
+  }
 }
 
 view Axes() {
