@@ -77,6 +77,21 @@ test "a double click on a guess neither skips the reveal nor rewinds it" {
   expect not tab.bounding_box("Next urn").overlaps(choices)
 }
 
+test "nor does it rewind the reveal if the mouse slips by a pixel" {
+  tab = open_urn(:fair, toss_up)
+  wait(3s)
+  button = tab.bounding_box("Fair")
+  tab.point_at("Fair", 200.0, 60.0)
+  tab.pointer_down()
+  tab.pointer_up()
+  wait(80ms)
+  tab.pointer_down()
+  chart = tab.bounding_box(css(".chart"))
+  tab.point_at(css(".chart"), button.x + 201.0 - chart.x, button.y + 60.0 - chart.y)
+  tab.pointer_up()
+  expect tab.texts(css(".odds .muted")) == ["Odds after 10 balls"]
+}
+
 test "a streak is set against what a fair urn does" {
   // Of the 1,024 rows of ten, 476 have a run of four or more.
   tab = open_after([played("GBGGGGBBGB", :fair, :streaky)])
