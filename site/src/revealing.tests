@@ -92,6 +92,35 @@ test "nor does it rewind the reveal if the mouse slips by a pixel" {
   expect tab.texts(css(".odds .muted")) == ["Odds after 10 balls"]
 }
 
+test "a drag that began anywhere else leaves the chart on the odds that the verdict quotes" {
+  set_time_limit(120s)
+  tab = open_toss_up()
+  for start in [".verdict", ".stage", ".odds", "figcaption", ".streak-note"] {
+    tab.hover(css(start))
+    tab.pointer_down()
+    tab.point_at(css(".chart"), 100.0, 40.0)
+    tab.pointer_up()
+    expect tab.texts(css(".odds .muted")) == ["Odds after 15 balls"]
+
+    // A drag of the chart itself is over once it's let go, even outside.
+    tab.click(css("h1"))
+    tab.point_at(css(".chart"), 100.0, 40.0)
+    tab.pointer_down()
+    tab.point_at(css(".chart"), -100.0, 40.0)
+    tab.pointer_up()
+    tab.type("Replay ball by ball", "15")
+  }
+}
+
+test "so does a rewind of an earlier urn, in a tab that goes straight to a later reveal" {
+  rounds = [played(toss_up, :fair, :streaky), played("GGGGGBBBBB", :fair, :streaky)]
+  later = open_after(rounds).stored(:unsent, "game")
+  tab = open_after(rounds[..1])
+  tab.type("Replay ball by ball", "4")
+  tab.store(:unsent, "game", later)
+  expect tab.texts(css(".urn-number, .odds .muted")) == ["Urn 2", "Odds after 10 balls"]
+}
+
 test "a streak is set against what a fair urn does" {
   // Of the 1,024 rows of ten, 476 have a run of four or more.
   tab = open_after([played("GBGGGGBBGB", :fair, :streaky)])
