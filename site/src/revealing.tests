@@ -7,7 +7,12 @@ with test_tabs
 // Nine repeats in 14 pairs weigh 19,683 to 16,384 to 243.
 const toss_up = "GGGBBBGGGBBGGBB"
 
-fn open_toss_up() -> BrowserTab { open_after([played(toss_up, :fair, :streaky)]) }
+// This waits until the chart can be dragged.
+fn open_toss_up() -> BrowserTab {
+  tab = open_after([played(toss_up, :fair, :streaky)])
+  wait(600ms)
+  tab
+}
 
 // The first four points of a habit's line, and its last.
 fn ends_of_line(tab: BrowserTab, habit: Str) -> Text {
@@ -65,6 +70,17 @@ test "dragging over the chart picks a ball, and hovering doesn't" {
   expect tab.is_visible("Odds after 2 balls")
   tab.click(css(".chart"))
   expect tab.is_visible("Odds after 8 balls")
+}
+
+test "a finger can tap the chart, or drag along it" {
+  tab = open_toss_up()
+  width = tab.bounding_box(css(".chart")).width
+  tab.tap(css(".chart"))
+  expect tab.is_visible("Odds after 8 balls")
+  tab.finger_down(css(".chart"), width * 0.9, 40.0)
+  tab.finger_move(css(".chart"), width * 0.1, 40.0)
+  tab.finger_up()
+  expect tab.is_visible("Odds after 2 balls")
 }
 
 test "a double click on a guess neither skips the reveal nor rewinds it" {

@@ -8,6 +8,8 @@ import ../rules/terms
 import ../wording
 import ./rack { Strip }
 
+const double_click_time = 500ms
+
 // Balls are numbered from 1, and each has an equal share of the width.
 fn across(number: Int, count: Int) -> F64 { (F64(number) - 0.5) * 100.0 / F64(count) }
 
@@ -24,8 +26,15 @@ fn line_through(trail: [F64]) -> Text {
 
 pub view EvidenceChart(round: Round) {
   var chosen: Int? = none
+  var is_dragging = false
+  var has_just_appeared = true
   live count = round.balls.size
   live number = min(@chosen else @count, @count)
+
+  task outlast_double_click {
+    await sleep(double_click_time)
+    @has_just_appeared = false
+  }
 
   fn choose_ball_at(pointer: PointerEvent) {
     @chosen = (pointer.x / pointer.width * F64(@count)).ceil().to_int_clamped(1, @count)
@@ -38,8 +47,11 @@ pub view EvidenceChart(round: Round) {
     <div
       class="chart"
       role="presentation"
-      on.click={if event.click_count == 1 { choose_ball_at(event) }}
-      on.pointermove={if event.pressure > 0.0 { choose_ball_at(event) }}
+      on.click={if event.click_count == 1 and not @has_just_appeared { choose_ball_at(event) }}
+      on.pointerdown={@is_dragging = not @has_just_appeared}
+      on.pointermove={if @is_dragging and event.pressure > 0.0 { choose_ball_at(event) }}
+      on.pointerup={@is_dragging = false}
+      on.pointercancel={@is_dragging = false}
     >
       <Plot round={round} number={@number}/>
       <Strip row={round.balls} columns={@count}/>

@@ -28,7 +28,7 @@ pub view Play(game: Game, on.look_in_mirror) {
     <Stage game={game}/>
     <section class="panel">
       if game.revealed() is some(round) {
-        <Reveal round={round}>
+        <Reveal key={game.urn_number()} round={round}>
           <button class="primary" on.click={next_urn()}>"Next urn"</button>
         </Reveal>
       } else {
