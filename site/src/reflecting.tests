@@ -1,5 +1,5 @@
 import random
-import test_tabs { BrowserTab, css, wait }
+import test_tabs { BrowserTab, css, open_tab, wait }
 
 import ./helpers { expect_counts_match, open_after, open_urn, played, read_rack, run_lengths }
 import ./rules/dice
@@ -66,6 +66,19 @@ test "a pick leaves the balls as they were, and the tallies and bars match them"
   expect tab.texts(css("{scope} .run-bars dd")) == bars.map(count => "{count}")
   style = tab.attribute(css("{scope} .run-bars div:first-child dd"), "style") else ""
   expect style.contains("--count: {bars[0]}")
+}
+
+fn read_rows(tab: BrowserTab) -> List<Text> {
+  [1, 2].map(i => read_rack(tab, ".candidate:nth-child({i})", columns: 20))
+}
+
+test "a guess in another tab doesn't change the rows that are waiting for a pick" {
+  tab = open_urn(:fair, "GGGGGGGGGG", rounds: wary_of_streaks())
+  wait(3s)
+  tab.click("Mirror")
+  dealt = read_rows(tab)
+  open_tab("/").click("Fair")
+  expect read_rows(tab) == dealt
 }
 
 test "the map places each urn by its repeat rate and guess, in the color of its habit" {
