@@ -81,6 +81,26 @@ test "a guess in another tab doesn't change the rows that are waiting for a pick
   expect read_rows(tab) == dealt
 }
 
+test "no move in another tab changes any part of a deal, and the next deal learns from it" {
+  tab = open_urn(:fair, "GGGGGBBBBB", rounds: wary_of_streaks())
+  wait(3s)
+  tab.click("Mirror")
+  has_picked = each(true, false)
+  if has_picked { tab.click("A is the fair one") }
+  dealt = tab.texts(css("main"))
+
+  other = open_tab("/")
+  for key in ["f", "n", "m", "s", "n", "c"] {
+    other.press(key)
+    wait(3s)
+    expect tab.texts(css("main")) == dealt
+  }
+
+  if not has_picked { tab.click("A is the fair one") }
+  for label in ["Deal another pair", "A is the fair one"] { tab.click(label) }
+  expect tab.has_text(css("main"), "Your idea of fair made 41 repeats,")
+}
+
 test "the map places each urn by its repeat rate and guess, in the color of its habit" {
   tab = open_mirror(wary_of_streaks())
   tab.click("A is the fair one")
