@@ -26,11 +26,13 @@ pub view Mirror(rounds: List<Round>) {
   }
 }
 
-// The rows have no names or tallies until the player has picked one.
+// The rows have no names or tallies until the player has picked one. A deal keeps the rounds that
+// it began with, since a row that changed with another tab's guess would give itself away.
 view Deal(rounds: List<Round>, on.again) {
+  var dealt_from = rounds
   var seed = Random.bytes(8).load_le64(0)
   var has_picked_fair: Bool? = none
-  live lineup = Lineup(rounds, @seed)
+  live lineup = Lineup(@dealt_from, @seed)
 
   fn pick(is_fair: Bool) {
     @has_picked_fair = is_fair
@@ -63,7 +65,7 @@ view Deal(rounds: List<Round>, on.again) {
       }
     </div>
   </section>
-  if @has_picked_fair is not none { <GuessMap rounds={rounds}/> }
+  if @has_picked_fair is not none { <GuessMap rounds={@dealt_from}/> }
 }
 
 table title(has_picked_fair: Bool?) -> Str {
