@@ -201,6 +201,18 @@ test "the tenth guess opens the way to the mirror" {
   expect not tab.is_visible("Take a look")
 }
 
+test "a second game's mirror is announced too" {
+  tab = open_after(wary_of_streaks())
+  for label in ["Review", "Start over", "Erase"] { tab.click(label) }
+  for _ in 0..10 {
+    tab.press("n")
+    wait(3s)
+    tab.press("f")
+  }
+
+  expect tab.is_visible("Take a look")
+}
+
 test "the mantel holds the latest ten urns" {
   tab = open_after(wary_of_streaks() + [played("GGGGGBBBBB", :fair, :streaky)])
   expect tab.name_of(css(".mantel svg:first-child")) == "Urn 2: Against the evidence, and wrong"
