@@ -213,6 +213,28 @@ test "a second game's mirror is announced too" {
   expect tab.is_visible("Take a look")
 }
 
+test "each game announces its mirror just once, with or without reloads" {
+  set_time_limit(120s)
+  reloads = each(true, false)
+  tab = open_tab("/")
+  var announced_at = List<Int>()
+  for _ in 0..2 {
+    for number in 1..=11 {
+      tab.press("n")
+      wait(3s)
+      tab.press("f")
+      if tab.is_visible("Take a look") { announced_at.push(number) }
+      tab.click("Mirror")
+      if reloads { tab.reload() } else { tab.click("Play") }
+      if tab.is_visible("Take a look") { announced_at.push(number) }
+    }
+
+    for label in ["Review", "Start over", "Erase"] { tab.click(label) }
+  }
+
+  expect announced_at == [10, 10]
+}
+
 test "the mantel holds the latest ten urns" {
   tab = open_after(wary_of_streaks() + [played("GGGGGBBBBB", :fair, :streaky)])
   expect tab.name_of(css(".mantel svg:first-child")) == "Urn 2: Against the evidence, and wrong"
