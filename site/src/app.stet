@@ -29,7 +29,7 @@ table Screen | title: Str {
 
 var screen = Screen.play
 var listener = shortcuts.Listener()
-var is_mirror_announced = false
+var is_mirror_news = false
 
 live has_just_earned_mirror =
   session.current.rounds.size == intuition.urns_needed and session.current.urn is none
@@ -54,11 +54,17 @@ action ask_to_start_over() {
   @screen = :play
 }
 
+task await_mirror {
+  run while session.current.rounds.size < intuition.urns_needed
+
+  @is_mirror_news = true
+}
+
 task announce_mirror {
   run while @screen == :play and @has_just_earned_mirror
 
-  if @is_mirror_announced { return }
-  @is_mirror_announced = true
+  if not @is_mirror_news { return }
+  @is_mirror_news = false
   if await toasts.show_with_button("Your mirror is ready.", "Take a look") { @screen = :mirror }
 }
 
