@@ -21,6 +21,9 @@ claim before Game.bring_urn(_, seed) {
 // Starting over throws a sealed urn away, so the player has to have agreed to it.
 claim before session.start_over() { dialog.confirm returned true }
 
+// Apart from that, the saved game only changes by a move, which keeps the urn and the rounds.
+claim never uses Storage.set except [session.make_move, session.start_over]
+
 table Screen | title: Str {
   play       | "Play"
   review     | "Review"

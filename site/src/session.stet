@@ -17,37 +17,43 @@ pub live current = @saved.value
 pub live is_unreadable = not @saved.has_failed
   and (@saved.is_unreadable or (@saved.found is none and @earlier.is_unreadable))
 
-// Every move comes through here. One that was made on the stand-in for an unreadable game would be
-// saved over that game.
-fn make_move(move: pure fn(edit Game)) {
+type Move = bring_urn(seed: u64) | draw | buy_handful | guess(Habit)
+
+fn make_move(move: Move) {
+  seen = @current
+
+  // A move on the stand-in for an unreadable game would be saved over that game.
   @saved.read_again()
-  if not @is_unreadable { @saved.change(move) }
+  if @is_unreadable { return }
+
+  @saved.change(it => apply(move, edit it, seen))
 }
+
+// A tab that was frozen may have `seen` an older game than the one that's saved. Its purchase or
+// guess was meant for other balls, so it only catches up.
+fn apply(move: Move, edit newest: Game, seen: Game) {
+  claim game.keeps_its_word(old newest, newest)
+  claim if old newest != seen and move is :buy_handful | :guess(_) { identical(newest, old newest) }
+
+  match move {
+    :bring_urn(seed) => newest.bring_urn(seed)
+    :draw => newest.draw()
+    :buy_handful => if newest == seen { newest.buy_handful() }
+    :guess(choice) => if newest == seen { newest.guess(choice) }
+  }
+}
+
+pub fn bring_urn() { make_move(:bring_urn(new_seed())) }
+pub fn buy_handful() { make_move(:buy_handful) }
+pub fn guess(choice: Habit) { make_move(:guess(choice)) }
 
 fn new_seed() -> u64 { Random.bytes(8).load_le64(0) }
 
-pub fn bring_urn() {
-  seed = new_seed()
-  make_move(it => it.bring_urn(seed))
-}
-
-// A tab that was frozen may be showing an older game than the one that's saved. Its purchase or
-// guess was meant for other balls, so it only catches up.
-pub fn buy_handful() {
-  seen = @current
-  make_move(it => if it == seen { it.buy_handful() })
-}
-
-pub fn guess(choice: Habit) {
-  seen = @current
-  make_move(it => if it == seen { it.guess(choice) })
-}
-
 // The new game has its urn already, since a slot won't replace unreadable text with its default.
 pub fn start_over() {
-  var game = Game()
-  game.bring_urn(new_seed())
-  @saved.set(game)
+  var fresh = Game()
+  fresh.bring_urn(new_seed())
+  @saved.set(fresh)
   @earlier.set(Game())
 }
 
@@ -62,6 +68,6 @@ task pour {
 
   loop {
     await sleep(time_between_balls)
-    make_move(it => it.draw())
+    make_move(:draw)
   }
 }

@@ -25,7 +25,7 @@ pub Game is Json
 
 // A sealed urn either stays on the table with its habit and its balls, or is opened and shows that
 // habit and the balls that were seen. No earlier round is rewritten.
-spec fn keeps_its_word(was: Game, now: Game) -> Bool {
+pub spec fn keeps_its_word(was: Game, now: Game) -> Bool {
   sealed = was.urn else return now.rounds == was.rounds
   if now.urn is some(urn) {
     return urn.secret() == sealed.secret()
