@@ -9,6 +9,9 @@ limits site
   only site/src/rules/game may use site/src/rules/urn.Urn.open, site/src/rules/urn.Urn.draw
   only site/src/session may use site/src/rules/game.Game.guess, site/src/rules/game.Game.draw
 
+  // Whoever could see what a seed gives could turn down the urns that they didn't like.
+  only site/src/rules/game may use site/src/rules/dice.Throw.new
+
   // The saved form of a game has the habit in it too.
   only site/src/session may use Storage
   nobody may use json.encode, json.encode_to, json.encode_raw, json.any_encode

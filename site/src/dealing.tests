@@ -18,14 +18,18 @@ fn revealed_habit(tab: BrowserTab) -> Habit {
 test "each new urn has its own luck, and its balls follow the habit that's revealed" {
   set_time_limit(120s)
   tab = open_tab("/")
-  var seen = Map<Habit, List<Text>>()
+  var seen = Map<Habit, List<Text>>(), order = List<Habit>()
   for _ in 0..60 {
     wait(3s)
     letters = read_rack(tab, ".stage")
     tab.press("f")
     seen.get_or_insert(revealed_habit(tab), []).push(letters)
+    order.push(revealed_habit(tab))
     tab.press("n")
   }
+
+  // The verdicts take each urn as a fresh start, so any habit has to be able to follow any other.
+  expect Set.of(List.filled_by(59, i => (order[i], order[i + 1]))).size == 9
 
   for (truth, stated) in [(Habit.streaky, 0.75), (Habit.fair, 0.5), (Habit.choppy, 0.25)] {
     racks = seen.get(truth) else []
