@@ -31,3 +31,17 @@ test "the most lopsided rows can be weighed" {
   expect is_sensible(:choppy, row("GB".repeat(20)))
   expect favorite(row("")) == :fair
 }
+
+// Only the counts of repeats and switches matter, so these stand for every row that can be judged.
+test "no verdict is at odds with the percentages that are shown beside it" {
+  for size in 10..=40 by 5 {
+    for repeats in 0..size {
+      balls = row(("G".repeat(repeats) + "GB".repeat(20)).first_bytes(size))
+      expect (Habit.all.sum(guess => probability(guess, balls)) - 1.0).abs() < 1e-9
+      for guess in Habit.all {
+        odds = probability(guess, balls)
+        expect if is_sensible(guess, balls) { odds > 0.42 } else { odds < 0.43 }
+      }
+    }
+  }
+}

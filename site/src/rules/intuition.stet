@@ -25,6 +25,11 @@ pub fn fair_rate(rounds: [Round]) -> F64 {
   ((repeat_rate(rounds, :choppy) else 0.0) + (repeat_rate(rounds, :streaky) else 1.0)) / 2.0
 }
 
+// How many repeats a row has at that rate.
+fn expected_repeats(rounds: [Round]) -> Int {
+  (fair_rate(rounds) * F64(row_size - 1)).round().to_int() else panic("a rate is finite")
+}
+
 // What the mirror says that the player expects of chance.
 pub type Lean = too_few_streaks | about_right | too_many_streaks | unclear
 
@@ -90,11 +95,12 @@ pub data Lineup { imagined: List<Color>, fair: List<Color>, is_fair_first: Bool 
 // The fair row is the first one drawn. Picking a nicely streaky one would make it unfair.
 pub fn Lineup.new(rounds: [Round], seed: u64) -> Lineup {
   claim Habit.fair.makes(result.fair, first_rolls(seed)) and result.imagined.size == 100
+  claim repeats(result.imagined) == expected_repeats(rounds)
 
   var rng = random.new(seed)
   fair = Habit.fair.draw(dice.roll(row_size, edit rng))
-  wanted = (fair_rate(rounds) * F64(row_size - 1)).round().to_int() else panic("a rate is finite")
-  Lineup { imagined: row_with(wanted, edit rng), fair, is_fair_first: rng.chance(0.5) }
+  imagined = row_with(expected_repeats(rounds), edit rng)
+  Lineup { imagined, fair, is_fair_first: rng.chance(0.5) }
 }
 
 // The first hundred rolls that a seed gives.

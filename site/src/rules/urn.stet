@@ -37,7 +37,7 @@ pub spec fn Urn.comes_from(self, throw: Throw) -> Bool {
 }
 
 pub fn Urn.shown(self) -> [Color] {
-  claim result.size <= @allowed and result == @contents()[..result.size]
+  claim result.size == @drawn and result.size <= @allowed and result == @contents()[..result.size]
 
   @balls[..@drawn]
 }
