@@ -64,7 +64,7 @@ task bring_first_urn {
 }
 
 task pour {
-  run while @current.is_pouring()
+  run while @current.is_pouring() and not @is_unreadable
 
   loop {
     await sleep(time_between_balls)
