@@ -16,14 +16,14 @@ tried only in Chromium.
 
     stet run --watch                  # serves the page, and needs Node 22.15 or later
     stet prove --thorough
-    stet test --thorough --scripts    # some tests need Chromium
+    stet test --thorough --scripts    # some tests need Chromium, and those in test/ Python 3.10 too
 
 ## The rules that it keeps
 
-The rules and their claims are in site/src/rules, and two claims about the whole page are in
-site/src/app.stet. A proof covers the calls that return, and it's proved that no move, count or
-verdict panics. No proof covers what a view draws. Tests read back its text, classes and positions,
-but nothing checks the colors that the style sheets give to those classes.
+The rules and their claims are in site/src/rules, and the claims about the whole page are in
+site/src/app.stet and session.stet. A proof covers the calls that return, and it's proved that no
+move, count or verdict panics. No proof covers what a view draws. Tests read back its text, classes
+and positions, and the colors of the balls, the verdicts and the habits.
 
 **Run lengths and repeat counts match the balls that were shown.** No count is stored.
 
@@ -38,10 +38,10 @@ but nothing checks the colors that the style sheets give to those classes.
 - Proved: a guess is judged sensible exactly when the balls that came out make it at least three
   quarters as likely as every other habit. The true habit never affects that, and the best guess is
   never blamed. The chances that are weighed are those of the rule that picks each next ball, given
-  an even die.
+  an even die. A guess or a purchase is ignored unless the saved game is the one that its tab holds.
 - Only tested: that the reveal, the review's totals, its table, its replays and the shelf of small
   urns give the sensible look to just the sensible guesses. So are the percentages, the chart, the
-  wording and the totals themselves, and that a guess applies only to the urn that its tab showed.
+  wording and the totals themselves, and that the session passes on the game that its tab showed.
 
 **An urn's habit is fixed before its first draw.**
 
@@ -50,10 +50,12 @@ but nothing checks the colors that the style sheets give to those classes.
 - Proved: no draw, purchase or guess changes the habit or the balls, which come out in order, one at
   a time. Only a guess opens the urn, which then has that habit and just the balls that came out. No
   move rewrites an earlier round, and Start over waits for a yes in a dialog.
-- Only tested: that the dice are even and differ from seed to seed, that the urn is saved before its
-  first ball, and that a reload or a second tab keeps it. The proofs are about a game's moves, and
-  don't stop session.stet from replacing the whole game. A saved urn's habit and balls are taken on
-  trust.
+- Refused by the compiler: a save anywhere but in session.stet's `make_move` and `start_over`.
+- Only tested: that the dice are even and differ from seed to seed, that no seed is passed over, and
+  that `make_move` saves just the proved move. So is that the urn is saved before its first ball,
+  and that a reload, a second tab or a killed browser keeps it.
+- A saved urn's habit and balls are taken on trust. If the browser can't save, the page says so and
+  plays on, and a reload goes back to the last save.
 
 **The page doesn't give a sealed habit away.**
 
@@ -62,15 +64,28 @@ but nothing checks the colors that the style sheets give to those classes.
 - Refused by the compiler, through package.stet: a view that opens an urn, draws or guesses on a
   copy, reads the browser's storage or calls one of the JSON encoders that are listed there.
 - Only tested: any other leak, such as through a method that's added later. Tests compare urns that
-  differ only in what's sealed. They compare all of the stage's markup, and elsewhere the text, the
-  nesting of the elements and a list of attributes, which has `class` but not `style`.
+  differ only in what's sealed. They compare all of the stage's markup for generated urns, and all
+  of each screen's for three urns that are waiting for a guess.
 - The habit is in the browser's storage, so someone who opens the developer tools can peek.
 
 It's also proved that the points add up and never go below zero, and that once the balls are out, a
 guess is always taken, and so is a purchase if there are 5 points and 5 balls left. The mirror's
 fair row is proved to be a coin toss for each of its seed's first 100 rolls, whatever you guessed,
-and the other row to have exactly as many repeats as it's asked for. Working out that number from
-your guesses is only tested, and so is hiding which row is which.
+and the other row to have exactly as many repeats as were worked out from your guesses. That working
+is only tested, and so is hiding which row is which. It's proved that the mirror finds that you
+expect too few streaks, or too many, only if the review faults a guess that erred that way. That it
+ever finds so, and the sentence that it shows, are only tested.
+
+## Questions for the owner
+
+- **Should a player who never errs get a 50% row?** Their row follows the urns that they called
+  fair, so after ten urns of ten balls it's 44% or 56% in about four games in ten. The mirror says
+  that the gap may be luck. Measuring their guesses against the best ones would give 50%, but the
+  row would no longer be an average that they can see on the map.
+- **Is three quarters the right line for "sensible"?** It passes 45% against 54%, and faults 40%
+  against 57%, which comes up often with ten balls. Two thirds would pass that too.
+- **Does cheating matter?** With the developer tools, a player can read a sealed habit or rewrite
+  it, and the page won't notice. Only a server could stop that.
 
 ## Choices that the brief left open
 
@@ -81,7 +96,9 @@ your guesses is only tested, and so is hiding which row is which.
 - **A tab that has fallen behind** another, as a frozen one can, ignores its next guess or purchase
   and shows the newest game.
 - **There's no last urn.** Start over, in the review, erases the game. A saved game that can't be
-  read, or whose points don't add up, is replaced by a new one.
+  read, or whose points don't add up, is left as it is, and the page says so and offers Start over.
+- **The mirror's map** has dots for the latest five urns with the same guess and rate, and a count
+  for the rest.
 
 ## Parts
 
