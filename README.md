@@ -9,10 +9,16 @@ of three habits, each equally likely. A **streaky** urn repeats its last color 3
   you can drag along it. The keys are S, F and C to guess, M for more and N for the next urn.
 - **Review** lists your urns, and tells good judgment from good luck.
 - **Mirror** opens after ten urns. It makes 100 balls that match your idea of fair, sets them beside
-  100 coin tosses, and asks which is which.
+  100 coin tosses, and asks which is which. That idea comes from your latest three finished rows, or
+  from your guesses until you have one.
+- **Be the urn** asks you for a row of 100 balls that could pass for coin tosses. The keys are G and
+  B to add a ball, and Backspace to take one back. The page bets on every ball after the first, from
+  what followed the same two steps earlier in the row. The hundredth ball finishes the row for good,
+  and only then do you see the counts, the bets and any giveaways: under 40 repeats or over 59, no
+  run of 5, or over 59 right bets.
 
-The game is saved in your browser. It's written in Stet, whose pages are experimental, and has been
-tried only in Chromium.
+The game and your rows are saved in your browser. The page is written in Stet, whose pages are
+experimental, and has been tried only in Chromium.
 
     stet run --watch                  # serves the page, and needs Node 22.15 or later
     stet prove --thorough
@@ -76,27 +82,34 @@ is only tested, and so is hiding which row is which. It's proved that the mirror
 expect too few streaks, or too many, only if the review faults a guess that erred that way. That it
 ever finds so, and the sentence that it shows, are only tested.
 
-## Questions for the owner
+**A bet depends only on the balls before it in that row.**
 
-- **Should a player who never errs get a 50% row?** Their row follows the urns that they called
-  fair, so after ten urns of ten balls it's 44% or 56% in about four games in ten. The mirror says
-  that the gap may be luck. Measuring their guesses against the best ones would give 50%, but the
-  row would no longer be an average that they can see on the map.
-- **Is three quarters the right line for "sensible"?** It passes 45% against 54%, and faults 40%
-  against 57%, which comes up often with ten balls. Two thirds would pass that too.
-- **Does cheating matter?** With the developer tools, a player can read a sealed habit or rewrite
-  it, and the page won't notice. Only a server could stop that.
+**Every count, mark and giveaway matches the row shown, and a finished row never changes.**
+
+**Making rows never changes your points, your guesses or the sealed urn.**
+
+## Choices that the owner has settled
+
+- **The rate from guesses stays uncorrected.** It follows the urns that you called fair, so after
+  ten urns of ten balls a player who never errs gets 44% or 56% in about four games in ten. The
+  mirror says that the gap may be luck.
+- **Three quarters stays the line for "sensible".** It passes 45% against 54%, and faults 40%
+  against 57%.
+- **Cheating by the developer tools doesn't matter.** A player can read a sealed habit or rewrite
+  it, and the page won't notice.
 
 ## Choices that the brief left open
 
 - **Sensible** allows for toss-ups: taking a 45% chance over a 54% one isn't against the evidence.
-- **Your idea of fair** is the repeat rate across the urns that you called fair. If there are none,
-  it's halfway between your choppy and streaky guesses, with 0% or 100% for one that you never made.
-  After only ten urns it's a rough estimate. The fair row is never picked for effect.
+- **The rate from your guesses** is the repeat rate across the urns that you called fair. If there
+  are none, it's halfway between your choppy and streaky guesses, with 0% or 100% for one that you
+  never made. After only ten urns it's a rough estimate. The fair row is never picked for effect.
 - **A tab that has fallen behind** another, as a frozen one can, ignores its next guess or purchase
-  and shows the newest game.
-- **There's no last urn.** Start over, in the review, erases the game. A saved game that can't be
-  read, or whose points don't add up, is left as it is, and the page says so and offers Start over.
+  and shows the newest game. One whose rows are behind ignores its next press on a row in the same
+  way. Making a row in one tab never costs you a guess in another, nor the other way round.
+- **There's no last urn.** Start over, in the review, erases the game and your rows. A saved game
+  that can't be read, or whose points don't add up, is left as it is, and the page says so and offers
+  Start over. So are rows that can't be read, and meanwhile the game goes on without them.
 - **The mirror's map** has dots for the latest five urns with the same guess and rate, and a count
   for the rest.
 
