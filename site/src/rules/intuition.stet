@@ -6,9 +6,9 @@ import ./dice
 import ./evidence
 import ./habit { Habit }
 import ./round { Round }
+import ./rows { row_size }
 
 pub const urns_needed = 10
-pub const row_size = 100
 
 // The share of pairs that were repeats, across all the urns that got this guess.
 pub fn repeat_rate(rounds: [Round], guess: Habit) -> F64? {
