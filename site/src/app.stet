@@ -12,6 +12,7 @@ import ./views/mirror { Mirror }
 import ./views/play { Play }
 import ./views/rack { BallPaints }
 import ./views/review { Review }
+import ./views/studio { Studio }
 
 // Each urn's seed is the browser's own randomness, asked for as that urn is brought.
 claim before Game.bring_urn(_, seed) {
@@ -21,13 +22,15 @@ claim before Game.bring_urn(_, seed) {
 // Starting over throws a sealed urn away, so the player has to have agreed to it.
 claim before session.start_over() { dialog.confirm returned true }
 
-// Apart from that, the saved game only changes by a move, which keeps the urn and the rounds.
-claim never uses Storage.set except [session.make_move, session.start_over]
+// Apart from that, the saved game only changes by a move, which keeps the urn and the rounds, and
+// the saved rows by a press, which keeps those that are finished.
+claim never uses Storage.set except [session.make_move, session.change_rows, session.start_over]
 
 table Screen | title: Str {
   play       | "Play"
   review     | "Review"
   mirror     | "Mirror"
+  studio     | "Be the urn"
 }
 
 var screen = Screen.play
@@ -37,10 +40,16 @@ var is_mirror_news = false
 live has_just_earned_mirror =
   session.current.rounds.size == intuition.urns_needed and session.current.urn is none
 
-// A key that's held down counts once, or it would go on spending points.
+// A key that's held down counts once, or it would go on spending points or adding balls.
 fn press(key: KeyEvent) {
-  if @screen != :play or session.is_unreadable or key.repeat { return }
-  if @listener.press(key, keys.commands(session.current)) is some(move) { play.make_move(move) }
+  if session.is_unreadable or key.repeat { return }
+  if @screen == :play and @listener.press(key, keys.commands(session.current)) is some(move) {
+    play.make_move(move)
+  }
+
+  if @screen == :studio and @listener.press(key, keys.row_commands()) is some(pressed) {
+    session.change_rows(pressed)
+  }
 }
 
 action ask_to_start_over() {
@@ -99,6 +108,7 @@ view Page() {
           :play => <Play game={game} on.look_in_mirror={@screen = :mirror}/>
           :review => <Review rounds={game.rounds} on.start_over={ask_to_start_over()}/>
           :mirror => <Mirror rounds={game.rounds}/>
+          :studio => <Studio rows={session.rows}/>
         }
       </tabs.Panel>
     </main>

@@ -41,7 +41,7 @@ test "every screen fits the window, with no ball cut off" {
 
   for width in [340, 390, 820, 1280] {
     tab.resize(width, 800)
-    for title in ["Play", "Mirror", "Review"] {
+    for title in ["Play", "Be the urn", "Mirror", "Review"] {
       tab.click(title)
       expect not tab.overflows_horizontally(css("html"))
     }

@@ -48,6 +48,26 @@ pub fn open_after(rounds: List<Round>) -> BrowserTab {
   open_saved(json.fill(`{"rounds": ?, "points": ?}`, rounds, points_after(rounds)))
 }
 
+// Saved rows, of which `finished` has the oldest first.
+pub fn saved_rows(finished: List<Text>, draft: Str? = "") -> Text {
+  json.fill(
+    `{"finished": ?, "draft": ?}`,
+    finished.map(letters => row(letters)),
+    draft.map(letters => row(letters)),
+  )
+}
+
+pub fn open_studio() -> BrowserTab {
+  tab = open_tab("/")
+  tab.click("Be the urn")
+  tab
+}
+
+// Presses the key for each letter.
+pub fn key_in(tab: BrowserTab, letters: Str) {
+  for letter in letters.lower_ascii().chars { tab.press("{letter}") }
+}
+
 fn points_after(rounds: [Round]) -> Int { 30 + rounds.sum(round => round.points()) }
 
 fn middle(index: Int, columns: Int) -> (Int, Int) {

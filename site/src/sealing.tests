@@ -44,7 +44,7 @@ const twins: List<(Habit, Text)> = [(:streaky, "BBBBB"), (:fair, "GGBGG"), (:cho
 
 test "no screen's text, elements or attributes depend on what's sealed" with test_tabs {
   set_time_limit(120s)
-  title = each("Play", "Review", "Mirror")
+  title = each("Play", "Review", "Mirror", "Be the urn")
   var first: List<Text>? = none
   for (truth, inside) in twins {
     tab = open_urn(truth, start + inside, rounds: [played("GGGGGBBBBB", :fair, :streaky)])

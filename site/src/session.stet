@@ -1,9 +1,11 @@
-// The game that's being played. It's kept in the browser, so a reload can't swap an urn for
-// another.
+// The game that's being played, and the player's rows. They're kept in the browser, so a reload
+// can't swap an urn for another.
 import storage
 
+import ./rules/balls { Color }
 import ./rules/game { Game }
 import ./rules/habit { Habit }
+import ./rules/rows { Rows, keeps_finished }
 
 const time_between_balls = 250ms
 
@@ -16,6 +18,10 @@ pub live current = @saved.value
 // If the browser can't save, starting over leaves the old text there, and the game has to go on.
 pub live is_unreadable = not @saved.has_failed
   and (@saved.is_unreadable or (@saved.found is none and @earlier.is_unreadable))
+
+// The rows have a key of their own, so that saving one can't write over another tab's move.
+live saved_rows = storage.slot("rows", Rows(), area: :unsent)
+pub live rows = @saved_rows.value
 
 type Move = bring_urn(seed: u64) | draw | buy_handful | guess(Habit)
 
@@ -48,6 +54,26 @@ pub fn buy_handful() { make_move(:buy_handful) }
 pub fn guess(choice: Habit) { make_move(:guess(choice)) }
 
 fn new_seed() -> u64 { Random.bytes(8).load_le64(0) }
+
+pub type Press = add(Color) | take_back | begin_another
+
+pub fn change_rows(press: Press) {
+  seen = @rows
+  @saved_rows.change(it => apply_press(press, edit it, seen))
+}
+
+// A press in a tab that has fallen behind was meant for other balls, so it only catches up.
+fn apply_press(press: Press, edit newest: Rows, seen: Rows) {
+  claim keeps_finished(old newest, newest)
+  claim if old newest != seen { identical(newest, old newest) }
+
+  if newest != seen { return }
+  match press {
+    :add(color) => newest.add(color)
+    :take_back => newest.take_back()
+    :begin_another => newest.begin_another()
+  }
+}
 
 // The new game has its urn already, since a slot won't replace unreadable text with its default.
 pub fn start_over() {

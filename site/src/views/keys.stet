@@ -1,8 +1,9 @@
-// The keys that play the game.
+// The keys that play the game, and those that make a row.
 import widgets/shortcuts { Command }
 
 import ../rules/game { Game }
 import ../rules/habit { Habit }
+import ../session { Press }
 
 pub type Move = guess(Habit) | buy | next_urn
 
@@ -19,9 +20,17 @@ pub fn commands(game: Game) -> List<Command<Move>> {
   ]
 }
 
-pub view KeyHints(game: Game) {
+pub fn row_commands() -> List<Command<Press>> {
+  [
+    Command { id: Press.add(:gold), label: "gold", keys: "g" },
+    Command { id: Press.add(:blue), label: "blue", keys: "b" },
+    Command { id: Press.take_back, label: "take back", keys: "backspace" },
+  ]
+}
+
+pub view KeyHints<T: Copy + Equal + Owned>(listed: [Command<T>]) {
   <p class="key-hints muted">
-    for command in commands(game) key command.label {
+    for command in listed key command.label {
       <span><shortcuts.KeyCaps keys={command.keys}/>" {command.label}"</span>
     }
   </p>

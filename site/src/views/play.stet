@@ -44,7 +44,7 @@ pub view Play(game: Game, on.look_in_mirror) {
       } else {
         <button on.click={on.look_in_mirror()}>"Meet your idea of fairness"</button>
       }
-      <KeyHints game={game}/>
+      <KeyHints listed={keys.commands(game)}/>
     </footer>
   </div>
 }

@@ -18,10 +18,7 @@ pub fn describe(row: [Color]) -> Text {
 
 // This goes inside an <svg>. `sockets` is how many places to mark, whether or not they're filled.
 pub view Rack(row: [Color], columns: Int, sockets: Int = 0) {
-  for i in 0..sockets {
-    (x, y) = place(i, columns)
-    <circle class="socket" cx={x} cy={y} r="5"/>
-  }
+  <Sockets count={sockets} columns={columns}/>
   for run in runs(row) key run.start {
     for i in run.start + 1..run.end { <Link index={i} color={run.color} columns={columns}/> }
   }
@@ -49,6 +46,29 @@ pub view Strip(row: [Color], columns: Int) {
   >
     <Rack row={row} columns={columns}/>
   </svg>
+}
+
+// Just the balls, with nothing that would help to count them, even for a screen reader.
+pub view BareStrip(row: [Color], columns: Int, sockets: Int) {
+  <svg
+    class="strip"
+    viewBox="0 0 {columns * cell} {sockets.ceil_div(columns) * cell}"
+    role="img"
+    aria-label={if row.is_empty() { describe(row) } else { row.map(color => color.name).join(", ") }}
+  >
+    <Sockets count={sockets} columns={columns}/>
+    for i, color in row key i {
+      (x, y) = place(i, columns)
+      <circle class="ball {color.name}" cx={x} cy={y} r="18"/>
+    }
+  </svg>
+}
+
+view Sockets(count: Int, columns: Int) {
+  for i in 0..count {
+    (x, y) = place(i, columns)
+    <circle class="socket" cx={x} cy={y} r="5"/>
+  }
 }
 
 // A link that crosses to the next shelf leaves by one edge and comes in by the other.

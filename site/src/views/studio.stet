@@ -1,0 +1,59 @@
+// The screen where the player is the urn, and makes a row by hand.
+import ../rules/balls { Color }
+import ../rules/rows { Rows, row_size }
+import ../session
+import ./keys { KeyHints }
+import ./rack { BareStrip, Strip }
+
+// Moving the focus also brings the empty rack into view on a phone.
+fn make_another() {
+  session.change_rows(:begin_another)
+  Window.focus("studio")
+}
+
+pub view Studio(rows: Rows) {
+  <section id="studio" class="panel" tabindex="-1" aria-label="Your row">
+    <header>
+      <h2>"Can you pass for a coin?"</h2>
+      <p class="muted">"Choose {row_size} balls that could pass for coin tosses."</p>
+    </header>
+    <div class="board">
+      if rows.draft is some(draft) {
+        <BareStrip row={draft} columns={10} sockets={row_size}/>
+      } else if rows.finished.last() is some(row) {
+        <Strip row={row} columns={10}/>
+      }
+    </div>
+    <Pad draft={rows.draft}/>
+    if rows.draft is none {
+      <button class="primary" on.click={make_another()}>"Make another"</button>
+    }
+  </section>
+}
+
+// The buttons stay where they are once the row is finished, and keep the focus. So a press too many
+// can't land on something that would dismiss the result.
+view Pad(draft: List<Color>?) {
+  <div class="pad">
+    <p class="remaining" role="status">
+      if draft is some(balls) {
+        "{(row_size - balls.size).with_noun("ball", "balls")} to go"
+      } else {
+        "Finished"
+      }
+    </p>
+    for (color, label) in [(Color.gold, "Gold"), (Color.blue, "Blue")] key label {
+      <button
+        class="{color.name}"
+        aria-disabled={draft is none}
+        on.click={session.change_rows(:add(color))}
+      >
+        {label}
+      </button>
+    }
+    <button aria-disabled={draft is none or draft?.size == 0} on.click={session.change_rows(:take_back)}>
+      "Take back"
+    </button>
+    <footer><KeyHints listed={keys.row_commands()}/></footer>
+  </div>
+}
