@@ -63,6 +63,13 @@ pub fn open_studio() -> BrowserTab {
   tab
 }
 
+// Opens "Be the urn" on the result of the last of these rows.
+pub fn open_result(finished: List<Text>) -> BrowserTab {
+  tab = open_studio()
+  tab.store(:unsent, "rows", saved_rows(finished, draft: none))
+  tab
+}
+
 // Presses the key for each letter.
 pub fn key_in(tab: BrowserTab, letters: Str) {
   for letter in letters.lower_ascii().chars { tab.press("{letter}") }
@@ -130,4 +137,28 @@ pub fn expect_counts_match(tab: BrowserTab, scope: Str, columns: Int = 10) {
   expect tab.texts(css("{scope} .tally dd"))
     == ["{repeats}", "{max(lengths.size - 1, 0)}", "{lengths.max() else 0}"]
   expect tab.texts(css("{scope} .tally dt")) == ["Repeats", "Switches", "Longest run"]
+}
+
+// Checks the bars of runs against these balls.
+pub fn expect_bars(tab: BrowserTab, scope: Str, letters: Str) {
+  lengths = run_lengths(letters)
+  bars = List.filled_by(6, i => lengths.count(length => length == i + 1))
+    + [lengths.count(length => length >= 7)]
+  expect tab.texts(css("{scope} .run-bars dt")) == ["1", "2", "3", "4", "5", "6", "7+"]
+  expect tab.texts(css("{scope} .run-bars dd")) == bars.map(count => "{count}")
+  style = tab.attribute(css("{scope} .run-bars div:first-child dd"), "style") else ""
+  expect style.contains("--count: {bars[0]}")
+}
+
+// The balls that have a ring, numbered from 1. A screen reader has to be told the same.
+pub fn read_rings(tab: BrowserTab, scope: Str) -> List<Int> {
+  ringed = List.filled_by(100, i => i + 1).filter(number => {
+    (x, y) = middle(number - 1, 10)
+    tab.count(css("{scope} .ring[cx='{x}'][cy='{y}']")) == 1
+  })
+
+  expect tab.count(css("{scope} .ring")) == ringed.size
+  spoken = ringed.map(number => "{number}").join(", ")
+  expect tab.texts(css("{scope} .called")) == ["Balls with a ring: {spoken}."]
+  ringed
 }

@@ -1,7 +1,7 @@
 import random
 import test_tabs { BrowserTab, css, open_tab, wait }
 
-import ./helpers { expect_counts_match, open_after, open_urn, played, read_rack, run_lengths }
+import ./helpers { expect_bars, expect_counts_match, open_after, open_urn, played, read_rack }
 import ./rules/dice
 import ./rules/habit { Habit }
 import ./rules/round { Round }
@@ -58,14 +58,7 @@ test "a pick leaves the balls as they were, and the tallies and bars match them"
   tab.click("B is the fair one")
   expect letters.size == 100 and read_rack(tab, scope, columns: 20) == letters
   expect_counts_match(tab, scope, columns: 20)
-
-  lengths = run_lengths(letters)
-  bars = List.filled_by(6, i => lengths.count(length => length == i + 1))
-    + [lengths.count(length => length >= 7)]
-  expect tab.texts(css("{scope} .run-bars dt")) == ["1", "2", "3", "4", "5", "6", "7+"]
-  expect tab.texts(css("{scope} .run-bars dd")) == bars.map(count => "{count}")
-  style = tab.attribute(css("{scope} .run-bars div:first-child dd"), "style") else ""
-  expect style.contains("--count: {bars[0]}")
+  expect_bars(tab, scope, letters)
 }
 
 fn read_rows(tab: BrowserTab) -> List<Text> {

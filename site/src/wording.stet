@@ -1,6 +1,8 @@
 // The page's sentences that depend on numbers.
 import ./rules/balls { Color }
+import ./rules/bets
 import ./rules/evidence
+import ./rules/giveaway { Giveaway, fewest_usual, giveaways, long_run, most_usual }
 import ./rules/habit { Habit }
 import ./rules/intuition
 import ./rules/round { Round }
@@ -93,4 +95,24 @@ pub fn basis(rounds: [Round]) -> Text {
 
   "Your rate comes from the {count.with_noun("urn", "urns")} you called fair. "
     + "The more you play, the better the likeness."
+}
+
+pub const passes = "Could pass for a coin"
+
+pub fn giveaway_count(row: [Color]) -> Text {
+  count = giveaways(row).size
+  if count == 0 { "no giveaway" } else { count.with_noun("giveaway", "giveaways") }
+}
+
+// The player's number, beside a coin's usual range.
+pub fn comparison(found: Giveaway, row: [Color]) -> Text {
+  usual = "{fewest_usual} to {most_usual}"
+  match found {
+    :too_few_repeats | :too_many_repeats =>
+      "You made {balls.repeats(row)}, and a coin usually makes {usual}."
+    :no_long_run =>
+      "Your longest is {balls.longest_run(row)}, and a coin’s is usually {long_run} or more."
+    :predictable =>
+      "The page won {bets.right_bets(row)} bets, and against a coin it usually wins {usual}."
+  }
 }

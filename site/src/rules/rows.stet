@@ -30,6 +30,14 @@ pub fn Rows.new() -> Rows {
 
 pub fn Rows.is_empty(self) -> Bool { @finished.is_empty() and @draft?.size == 0 }
 
+// The row whose result is showing.
+pub fn Rows.just_finished(self) -> Row? {
+  claim result == if @draft is none { @finished.last() } else { none }
+  claim (result is none) == (@draft is not none)
+
+  if @draft is none { @finished.last() } else { none }
+}
+
 pub fn Rows.add(edit self, color: Color) {
   claim never panics
   claim match old @draft {

@@ -6,6 +6,8 @@
 .ball.gold { fill: url(#gold-ball) }
 .ball.blue { fill: url(#blue-ball) }
 
+.ring { fill: none; stroke: var(--foreground); stroke-width: 2.5 }
+
 .repeat { stroke-width: 18; opacity: 0.6 }
 .repeat.gold { stroke: var(--gold) }
 .repeat.blue { stroke: var(--blue) }

@@ -36,8 +36,9 @@ pub view Rack(row: [Color], columns: Int, sockets: Int = 0) {
   }
 }
 
-// A rack as a picture of its own, which fills the width that it's given.
-pub view Strip(row: [Color], columns: Int) {
+// A rack as a picture of its own, which fills the width that it's given. `ringed` says which
+// balls get a ring.
+pub view Strip(row: [Color], columns: Int, ringed: [Bool] = []) {
   <svg
     class="strip"
     viewBox="0 0 {columns * cell} {row.size.ceil_div(columns) * cell}"
@@ -45,6 +46,10 @@ pub view Strip(row: [Color], columns: Int) {
     aria-label={describe(row)}
   >
     <Rack row={row} columns={columns}/>
+    for i, has_ring in ringed key i {
+      (x, y) = place(i, columns)
+      if has_ring { <circle class="ring" cx={x} cy={y} r="22"/> }
+    }
   </svg>
 }
 

@@ -2,8 +2,10 @@
 import ../rules/balls { Color }
 import ../rules/rows { Rows, row_size }
 import ../session
+import ../wording
+import ./findings { Findings, MarkedRow }
 import ./keys { KeyHints }
-import ./rack { BareStrip, Strip }
+import ./rack { BareStrip }
 
 // Moving the focus also brings the empty rack into view on a phone.
 fn make_another() {
@@ -18,28 +20,32 @@ pub view Studio(rows: Rows) {
       <p class="muted">"Choose {row_size} balls that could pass for coin tosses."</p>
     </header>
     <div class="board">
-      if rows.draft is some(draft) {
+      if rows.just_finished() is some(row) {
+        <MarkedRow row={row}/>
+      } else if rows.draft is some(draft) {
         <BareStrip row={draft} columns={10} sockets={row_size}/>
-      } else if rows.finished.last() is some(row) {
-        <Strip row={row} columns={10}/>
       }
     </div>
-    <Pad draft={rows.draft}/>
-    if rows.draft is none {
-      <button class="primary" on.click={make_another()}>"Make another"</button>
+    <Pad rows={rows}/>
+    if rows.just_finished() is some(row) {
+      <Findings row={row}>
+        <button class="primary" on.click={make_another()}>"Make another"</button>
+      </Findings>
     }
   </section>
 }
 
 // The buttons stay where they are once the row is finished, and keep the focus. So a press too many
 // can't land on something that would dismiss the result.
-view Pad(draft: List<Color>?) {
+view Pad(rows: Rows) {
+  draft = rows.draft
+
   <div class="pad">
     <p class="remaining" role="status">
       if draft is some(balls) {
         "{(row_size - balls.size).with_noun("ball", "balls")} to go"
-      } else {
-        "Finished"
+      } else if rows.just_finished() is some(row) {
+        "Finished, with {wording.giveaway_count(row)}"
       }
     </p>
     for (color, label) in [(Color.gold, "Gold"), (Color.blue, "Blue")] key label {
