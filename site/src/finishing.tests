@@ -1,5 +1,5 @@
 // The result of a finished row.
-import test_tabs { BrowserTab, css }
+import test_tabs { BrowserTab, css, role }
 
 import ./helpers {
   expect_bars, expect_counts_match, key_in, open_result, open_studio, read_rack, read_rings,
@@ -125,4 +125,63 @@ test "on a phone, the buttons are in sight, and the hundredth ball doesn't move 
   tab.double_click("Blue")
   expect ["Gold", "Blue", "Take back"].map(label => tab.bounding_box(label)) == before
   expect tab.is_visible("Make another") and not tab.overflows_horizontally(css("html"))
+}
+
+test "finished rows are listed newest first, and a row in progress isn't" {
+  expect not open_studio().is_visible("Your finished rows")
+  tab = open_result([solid, passing, striped])
+  tab.click("Make another")
+  key_in(tab, "GB")
+  expect tab.is_visible("Your finished rows")
+  expect tab.texts(css("tbody td")) == [
+    "Row 3",
+    "0",
+    "99",
+    "Too few repeats · No long run · Predictable",
+    "Row 2",
+    "40",
+    "59",
+    "Could pass for a coin",
+    "Row 1",
+    "99",
+    "96",
+    "Too many repeats · Predictable",
+  ]
+  expect tab.texts(css("tbody .sensible")) == ["Could pass for a coin"]
+}
+
+test "any row can be reopened, and no key reaches the row in progress behind it" {
+  at = each(0..5)
+  tab = open_result(cases.map(case => case.letters))
+  tab.click("Make another")
+  key_in(tab, "GBB")
+  tab.click("Reopen row {at + 1}")
+  for key in ["g", "b", "backspace"] { tab.press(key) }
+  expect_result(tab, "dialog", cases[at])
+
+  tab.click("Close")
+  expect tab.count(role(:dialog)) == 0
+  key_in(tab, "G")
+  expect read_rack(tab, ".board") == "GBBG"
+}
+
+test "the oldest row can still be reached once the list has a second page" {
+  tab = open_result([solid] + List.filled(25, passing))
+  for label in ["Next page", "Reopen row 1"] { tab.click(label) }
+  expect read_rack(tab, "dialog") == solid
+}
+
+test "the list and a reopened row fit the window" {
+  set_time_limit(120s)
+  tab = open_result([solid, striped])
+  for width in [340, 390, 820, 1280] {
+    tab.resize(width, 660)
+    expect not tab.overflows_horizontally(css("html"))
+    expect not tab.overflows_horizontally(css(".ledger"))
+    tab.click("Reopen row 2")
+    box = tab.bounding_box(role(:dialog))
+    expect box.x >= 0.0 and box.x + box.width <= F64(width)
+    expect not tab.overflows_horizontally(role(:dialog))
+    tab.press("escape")
+  }
 }

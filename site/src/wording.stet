@@ -99,6 +99,11 @@ pub fn basis(rounds: [Round]) -> Text {
 
 pub const passes = "Could pass for a coin"
 
+pub fn row_verdict(row: [Color]) -> Text {
+  found = giveaways(row)
+  if found.is_empty() { passes } else { found.map(one => one.title).join(" · ") }
+}
+
 pub fn giveaway_count(row: [Color]) -> Text {
   count = giveaways(row).size
   if count == 0 { "no giveaway" } else { count.with_noun("giveaway", "giveaways") }

@@ -15,8 +15,7 @@ pub view MarkedRow(row: [Color]) {
   <p class="called sr-only">"Balls with a ring: {numbers.map(number => "{number}").join(", ")}."</p>
 }
 
-// `children` is the button that moves on.
-pub view Findings(row: [Color], children: view()) {
+pub view Findings(row: [Color]) {
   found = giveaways(row)
 
   <div class="findings">
@@ -43,6 +42,5 @@ pub view Findings(row: [Color], children: view()) {
       </p>
     </div>
     <div class="counts"><Tally row={row}/><RunBars row={row}/></div>
-    <footer>children()</footer>
   </div>
 }

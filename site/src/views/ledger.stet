@@ -10,7 +10,7 @@ import ../wording
 import ./rack { Strip }
 import ./revelation { Reveal }
 
-const rows_on_first_page = data_table.Query {}.page_size
+pub const rows_on_first_page = data_table.Query {}.page_size
 
 pub data Entry { number: Int, guess: Text, habit: Text, verdict: Text, points: Int }
 pub Entry is fields.Fields

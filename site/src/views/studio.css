@@ -15,6 +15,9 @@ header p { margin-top: 0.25rem }
 .pad button:active { scale: 0.97 }
 .pad [aria-disabled="true"] { opacity: 0.4; cursor: default }
 
+.result { display: grid; gap: 1rem }
+.result button { min-height: 3rem }
+
 @media (min-width: 48rem) {
   #studio { display: grid; grid-template: auto auto 1fr / 1fr 1.1fr; align-items: start; column-gap: 2rem }
   .board { grid-area: 1 / 1 / -1; width: min(100%, max(20rem, 100svh - 10rem)) }

@@ -6,6 +6,7 @@ import ../wording
 import ./findings { Findings, MarkedRow }
 import ./keys { KeyHints }
 import ./rack { BareStrip }
+import ./row_list { RowList }
 
 // Moving the focus also brings the empty rack into view on a phone.
 fn make_another() {
@@ -28,11 +29,13 @@ pub view Studio(rows: Rows) {
     </div>
     <Pad rows={rows}/>
     if rows.just_finished() is some(row) {
-      <Findings row={row}>
+      <div class="result">
+        <Findings row={row}/>
         <button class="primary" on.click={make_another()}>"Make another"</button>
-      </Findings>
+      </div>
     }
   </section>
+  if not rows.finished.is_empty() { <RowList finished={rows.finished}/> }
 }
 
 // The buttons stay where they are once the row is finished, and keep the focus. So a press too many
