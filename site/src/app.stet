@@ -57,7 +57,7 @@ action ask_to_start_over() {
 
   is_sure = await dialog.confirm(
     "Start over?",
-    detail: "Your points and all your urns will be erased.",
+    detail: "Your points, all your urns and all your rows will be erased.",
     accept: "Erase",
     is_destructive: true,
   )
@@ -104,10 +104,11 @@ view Page() {
     <main>
       <tabs.Panel id="screens">
         match @screen {
-          _ if session.is_unreadable => <Unreadable/>
+          _ if session.is_unreadable => <Unreadable what="game"/>
           :play => <Play game={game} on.look_in_mirror={@screen = :mirror}/>
-          :review => <Review rounds={game.rounds} on.start_over={ask_to_start_over()}/>
+          :review => <Review rounds={game.rounds} has_rows={not session.rows.is_empty()} on.start_over={ask_to_start_over()}/>
           :mirror => <Mirror rounds={game.rounds}/>
+          :studio if session.has_unreadable_rows => <Unreadable what="list of rows"/>
           :studio => <Studio rows={session.rows}/>
         }
       </tabs.Panel>
@@ -118,9 +119,9 @@ view Page() {
   </div>
 }
 
-view Unreadable() {
+view Unreadable(what: Str) {
   <section class="panel" role="alert">
-    <h2>"Your saved game can’t be read"</h2>
+    <h2>"Your saved {what} can’t be read"</h2>
     <p class="muted">
       "It has been left as it is. If a newer version of this page saved it, a reload will bring it "
       "back."

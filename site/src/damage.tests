@@ -1,7 +1,8 @@
 // A saved game may be damaged, or written by a version of the page that this one can't follow.
 import test_tabs { TabStorageArea, css, wait }
 
-import ./helpers { open_saved, open_urn, played, sealed_game }
+import ./helpers { open_saved, open_urn, played, read_rack, saved_rows, sealed_game }
+import ./rules/helpers as rule_helpers { solid }
 
 with test_tabs
 
@@ -47,4 +48,29 @@ test "a game that's damaged or doesn't add up is replaced by a new one, once the
   for label in ["Start over", "Erase"] { tab.click(label) }
   wait(3s)
   expect tab.texts(css(".purse")) == ["30 points"] and tab.is_enabled("Fair")
+}
+
+test "rows that can't be read are left alone until the player agrees, and the game goes on" {
+  text =
+    each("not rows", saved_rows(["GB"]), saved_rows([], draft: solid), saved_rows([], draft: none))
+  tab = open_saved(sound_game())
+  tab.click("Be the urn")
+  tab.store(:unsent, "rows", text, is_heard: each(true, false))
+  tab.press("g")
+  expect tab.texts(css("h2")) == ["Your saved list of rows can’t be read"]
+
+  for label in ["Play", "Fair", "Be the urn", "Start over", "Cancel"] { tab.click(label) }
+  expect tab.texts(css(".purse")) == ["230 points"] and tab.stored(:unsent, "rows") == text
+
+  tab.set_storage_full(each(false, true))
+  for label in ["Start over", "Erase", "Be the urn", "Blue"] { tab.click(label) }
+  expect read_rack(tab, ".board") == "B"
+}
+
+test "no key makes a row while the game can't be read" {
+  tab = open_saved(sound_game())
+  tab.click("Be the urn")
+  tab.store(:unsent, "game", "not a game")
+  tab.press("g")
+  expect tab.stored(:unsent, "rows") is none
 }

@@ -124,6 +124,8 @@ test "a row goes on when the browser can't save it" {
   tab.set_storage_full(true)
   key_in(tab, "BG")
   expect_draft(tab, "GBBG")
+  for label in ["Review", "Start over", "Erase", "Be the urn"] { tab.click(label) }
+  expect_draft(tab, "")
 }
 
 test "an old save opens with no rows, and making them leaves its game alone" {
@@ -142,4 +144,36 @@ test "an old save opens with no rows, and making them leaves its game alone" {
   expect read_rack(tab, ".stage") == "GGBGBBBGBGGBBGB"
   expect tab.texts(css(".purse, .urn-number")) == ["25 points", "Urn 1"]
   expect tab.stored(:unsent, "game") == text
+
+  for label in ["Review", "Start over", "Erase", "Be the urn"] { tab.click(label) }
+  expect tab.texts(css(".purse")) == ["30 points"] and tab.count(css("tbody tr")) == 0
+  expect_draft(tab, "")
+}
+
+test "Start over is offered for a row alone, finished or not, and erases it once I agree" {
+  tab = open_tab("/")
+  tab.click("Review")
+  expect not tab.is_visible("Start over")
+  text = each(saved_rows([], draft: "G"), saved_rows([solid], draft: none), saved_rows([solid]))
+  tab.store(:unsent, "rows", text)
+
+  tab.click("Start over")
+  expect tab.is_visible("Your points, all your urns and all your rows will be erased.")
+  tab.click("Cancel")
+  expect tab.stored(:unsent, "rows") == text
+
+  for label in ["Start over", "Erase"] { tab.click(label) }
+  if each(false, true) { tab.reload() }
+  tab.click("Be the urn")
+  expect_draft(tab, "")
+  expect tab.count(css("tbody tr")) == 0
+}
+
+test "a tab that has fallen behind doesn't bring back rows that were erased" {
+  tab = open_studio()
+  tab.store(:unsent, "rows", saved_rows([solid], draft: "GB"))
+  tab.store(:unsent, "rows", none, is_heard: false)
+  tab.press("g")
+  expect_draft(tab, "")
+  expect tab.count(css("tbody tr")) == 0
 }

@@ -20,8 +20,10 @@ pub live is_unreadable = not @saved.has_failed
   and (@saved.is_unreadable or (@saved.found is none and @earlier.is_unreadable))
 
 // The rows have a key of their own, so that saving one can't write over another tab's move.
-live saved_rows = storage.slot("rows", Rows(), area: :unsent)
+const rows_key = "rows"
+live saved_rows = storage.slot(rows_key, Rows(), area: :unsent)
 pub live rows = @saved_rows.value
+pub live has_unreadable_rows = @saved_rows.is_unreadable and not @saved_rows.has_failed
 
 type Move = bring_urn(seed: u64) | draw | buy_handful | guess(Habit)
 
@@ -59,6 +61,10 @@ pub type Press = add(Color) | take_back | begin_another
 
 pub fn change_rows(press: Press) {
   seen = @rows
+
+  @saved_rows.read_again()
+  if @has_unreadable_rows { return }
+
   @saved_rows.change(it => apply_press(press, edit it, seen))
 }
 
@@ -76,11 +82,14 @@ fn apply_press(press: Press, edit newest: Rows, seen: Rows) {
 }
 
 // The new game has its urn already, since a slot won't replace unreadable text with its default.
+// For the same reason, the rows' text is removed first.
 pub fn start_over() {
   var fresh = Game()
   fresh.bring_urn(new_seed())
   @saved.set(fresh)
   @earlier.set(Game())
+  _ = Storage.set(:unsent, rows_key, none)
+  @saved_rows.set(Rows())
 }
 
 task bring_first_urn {
