@@ -107,7 +107,11 @@ view Page() {
           _ if session.is_unreadable => <Unreadable what="game"/>
           :play => <Play game={game} on.look_in_mirror={@screen = :mirror}/>
           :review => <Review rounds={game.rounds} has_rows={not session.rows.is_empty()} on.start_over={ask_to_start_over()}/>
-          :mirror => <Mirror rounds={game.rounds}/>
+          :mirror => <Mirror
+            rounds={game.rounds}
+            finished={session.rows.finished}
+            on.make_row={@screen = :studio}
+          />
           :studio if session.has_unreadable_rows => <Unreadable what="list of rows"/>
           :studio => <Studio rows={session.rows}/>
         }

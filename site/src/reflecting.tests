@@ -1,9 +1,12 @@
 import random
 import test_tabs { BrowserTab, css, open_tab, wait }
 
-import ./helpers { expect_bars, expect_counts_match, open_after, open_urn, played, read_rack }
+import ./helpers {
+  expect_bars, expect_counts_match, open_after, key_in, open_urn, played, read_rack, saved_rows,
+}
 import ./rules/dice
 import ./rules/habit { Habit }
+import ./rules/helpers as rule_helpers { failing, paired, passing, solid }
 import ./rules/round { Round }
 import ./views/mantel
 
@@ -181,6 +184,85 @@ test "someone who always backed the favorite isn't told that they misjudge chanc
   expect tab.is_visible("To you, fair repeats {rate} of the time")
   expect not tab.has_text(css(".reading"), "Most people lean")
   expect tab.has_text(css(".reading"), "it may just be the luck of the urns")
+}
+
+// Every one of these guesses is sensible, and their rate is 56%.
+fn flawless() -> List<Round> { List.filled(10, played("GGGBBGGBBG", :fair, :fair)) }
+
+// Deals a pair, and checks the player's rate, the repeats in their row and the words on both.
+fn expect_reflection(tab: BrowserTab, rate: Str, repeats: Int, rows: Str, lean: Str) {
+  for label in ["Play", "Mirror", "A is the fair one"] { tab.click(label) }
+  yours = ".candidate:nth-child({if tab.is_visible("A: Truly fair") { 2 } else { 1 }})"
+  letters = read_rack(tab, yours, columns: 20)
+  expect letters.size - helpers.run_lengths(letters).size == repeats
+  expect not [failing, paired, passing, solid].has(letters)
+  expect tab.texts(css(".reading > *")) == [
+    "To you, fair repeats {rate} of the time",
+    "A fair urn repeats 50% of the time. {lean}",
+    "Your rate comes from your {rows}. Your guesses, on the map, would put it at 56%.",
+  ]
+  expect tab.attribute(css(".yours"), "x1") == rate and tab.attribute(css(".you"), "x") == rate
+  expect not tab.is_visible("Make a row")
+}
+
+test "until a row is finished, the mirror goes by guesses and invites me to make one" {
+  tab = open_mirror(flawless()[..each(9, 10)])
+  tab.click("Make a row")
+  key_in(tab, "GGG")
+  expect tab.is_visible("97 balls to go")
+  tab.click("Mirror")
+  expect tab.is_visible("Make a row") and not tab.has_text(css("main"), "latest row")
+}
+
+test "finished rows alone decide the lean, even if every guess was sensible" {
+  tab = open_mirror(flawless())
+  tab.store(:unsent, "rows", saved_rows([passing], draft: none))
+  lean = "You made 40 repeats in 1 row. "
+    + "A coin usually makes 40 to 59, so a coin could have done the same."
+  expect_reflection(tab, "40%", 40, "1 finished row", lean)
+
+  for draft in ["", solid[..99]] {
+    tab.store(:unsent, "rows", saved_rows([passing, failing], draft: draft))
+    too_few = "You made 79 repeats in 2 rows. A coin usually makes 85 to 113, "
+      + "so you expect too few streaks. Most people lean your way."
+    expect_reflection(tab, "40%", 40, "2 latest rows", too_few)
+  }
+}
+
+test "a fourth row pushes the first out of the mirror, but not off the list" {
+  tab = open_mirror(flawless())
+  tab.store(:unsent, "rows", saved_rows([solid, paired]))
+  too_many = "You made 149 repeats in 2 rows. A coin usually makes 85 to 113, "
+    + "so you allow too many streaks. Most people lean the other way."
+  expect_reflection(tab, "75%", 75, "2 latest rows", too_many)
+
+  tab.store(:unsent, "rows", saved_rows([solid, paired, paired], draft: paired[..99]))
+  for label in ["Be the urn", "Blue"] { tab.click(label) }
+  expect tab.texts(css("tbody td:first-child")) == ["Row 4", "Row 3", "Row 2", "Row 1"]
+  lean = "You made 150 repeats in 3 rows. "
+    + "A coin usually makes 132 to 165, so a coin could have done the same."
+  expect_reflection(tab, "51%", 50, "3 latest rows", lean)
+}
+
+test "rows don't open the mirror early" {
+  tab = open_mirror(flawless()[..9])
+  tab.store(:unsent, "rows", saved_rows([passing, failing]))
+  expect tab.has_text(
+    css("main"),
+    "Open 1 more urn, and the mirror will turn your latest rows into",
+  )
+  expect tab.count(css(".candidate")) == 0
+}
+
+test "a row that's finished in another tab changes no part of a deal, until the next" {
+  tab = open_mirror(flawless())
+  dealt = read_rows(tab)
+  tab.store(:unsent, "rows", saved_rows([solid], draft: none))
+  expect read_rows(tab) == dealt
+  tab.click("A is the fair one")
+  expect tab.is_visible("To you, fair repeats 56% of the time")
+  for label in ["Deal another pair", "A is the fair one"] { tab.click(label) }
+  expect tab.is_visible("To you, fair repeats 100% of the time")
 }
 
 test "the tenth guess opens the way to the mirror" {

@@ -4,7 +4,7 @@ import ./rules/bets
 import ./rules/evidence
 import ./rules/giveaway { Giveaway, fewest_usual, giveaways, long_run, most_usual }
 import ./rules/habit { Habit }
-import ./rules/intuition
+import ./rules/intuition { Sample }
 import ./rules/round { Round }
 import ./rules/streaks
 
@@ -95,6 +95,26 @@ pub fn basis(rounds: [Round]) -> Text {
 
   "Your rate comes from the {count.with_noun("urn", "urns")} you called fair. "
     + "The more you play, the better the likeness."
+}
+
+// How a player's latest rows compare with a coin's.
+pub fn row_leaning(latest: Sample) -> Text {
+  (least, most) = latest.usual()
+  ending = match latest.lean() {
+    :too_few_streaks => "you expect too few streaks. Most people lean your way."
+    :too_many_streaks => "you allow too many streaks. Most people lean the other way."
+    else => "a coin could have done the same."
+  }
+
+  repeats = latest.total.with_noun("repeat", "repeats")
+  "You made {repeats} in {latest.rows.with_noun("row", "rows")}. "
+    + "A coin usually makes {least} to {most}, so {ending}"
+}
+
+// What the estimate rests on, once there are rows.
+pub fn row_basis(latest: Sample, rounds: [Round]) -> Text {
+  "Your rate comes from your {latest.rows.with_noun("finished row", "latest rows")}. "
+    + "Your guesses, on the map, would put it at {rate(intuition.fair_rate(rounds))}."
 }
 
 pub const passes = "Could pass for a coin"

@@ -1,4 +1,5 @@
-// What the player's guesses say about their idea of fairness, and a row of balls to match it.
+// What the player's rows, or else their guesses, say about their idea of fairness, and a row of
+// balls to match it.
 import random { Rng }
 
 import ./balls { Color, pairs, repeats }
@@ -6,7 +7,7 @@ import ./dice
 import ./evidence
 import ./habit { Habit }
 import ./round { Round }
-import ./rows { row_size }
+import ./rows { Row, row_size }
 
 pub const urns_needed = 10
 
@@ -25,15 +26,17 @@ pub fn fair_rate(rounds: [Round]) -> F64 {
   ((repeat_rate(rounds, :choppy) else 0.0) + (repeat_rate(rounds, :streaky) else 1.0)) / 2.0
 }
 
-// How many repeats a row has at that rate.
-fn expected_repeats(rounds: [Round]) -> Int {
+// How many repeats the mirror's row has. Once there's a finished row, the guesses play no part.
+fn expected_repeats(rounds: [Round], finished: [Row]) -> Int {
+  if sample(finished) is some(latest) { return latest.average() }
   (fair_rate(rounds) * F64(row_size - 1)).round().to_int() else panic("a rate is finite")
 }
 
 // What the mirror says that the player expects of chance.
 pub type Lean = too_few_streaks | about_right | too_many_streaks | unclear
 
-// `percent` is the repeat rate that looks fair to the player, as the page shows it.
+// The lean of a player who has no finished row. `percent` is the repeat rate that looks fair to
+// them, as the page shows it.
 pub fn lean(percent: Int, rounds: [Round]) -> Lean {
   claim (result == :about_right) == (45 <= percent <= 55)
 
@@ -68,6 +71,58 @@ spec fn is_misjudged_as(round: Round, toward: Habit, away_from: Habit) -> Bool {
     and (round.guess == toward or evidence.favorite(round.balls) == away_from)
 }
 
+// The player's latest rows: how many there are, and their repeats in all.
+pub data Sample { rows: Int, total: Int } where 1 <= rows <= 3 and 0 <= total <= 99 * rows
+
+// `finished` has the oldest first.
+pub fn sample(finished: [Row]) -> Sample? {
+  claim never panics
+  claim (result is none) == finished.is_empty()
+  claim if result is some(latest) {
+    latest.rows == min(finished.size, 3)
+      and latest.total == finished[finished.size - latest.rows..].sum(row => repeats(row))
+  }
+
+  if finished.is_empty() { return none }
+  recent = finished[max(finished.size - 3, 0)..]
+  Sample { rows: recent.size, total: recent.sum(row => repeats(row)) }
+}
+
+pub fn Sample.rate(self) -> F64 { F64(@total) / F64(@rows * (row_size - 1)) }
+
+// The nearest whole number of repeats, with halves rounded up.
+fn Sample.average(self) -> Int {
+  claim -@rows < 2 * (result * @rows - @total) <= @rows
+
+  (2 * @total + @rows) / (2 * @rows)
+}
+
+// The least and the most that a coin's total usually is, over as many rows.
+pub fn Sample.usual(self) -> (Int, Int) {
+  match @rows {
+    1 => (40, 59)
+    2 => (85, 113)
+    else => (132, 165)
+  }
+}
+
+pub fn Sample.lean(self) -> Lean {
+  claim (result == :too_few_streaks) == (@total < [40, 85, 132][@rows - 1])
+  claim (result == :too_many_streaks) == (@total > [59, 113, 165][@rows - 1])
+
+  // Nobody is told that they lean if their rows repeated from 45% to 55% of the time.
+  claim if 45 * 99 * @rows <= 100 * @total <= 55 * 99 * @rows { result == :about_right }
+
+  (least, most) = @usual()
+  if @total < least {
+    :too_few_streaks
+  } else if @total > most {
+    :too_many_streaks
+  } else {
+    :about_right
+  }
+}
+
 // A row with exactly this many repeats. Every way of placing them is equally likely.
 fn row_with(wanted: Int, edit rng: Rng) -> List<Color> {
   require 0 <= wanted < row_size
@@ -93,13 +148,14 @@ fn row_with(wanted: Int, edit rng: Rng) -> List<Color> {
 pub data Lineup { imagined: List<Color>, fair: List<Color>, is_fair_first: Bool }
 
 // The fair row is the first one drawn. Picking a nicely streaky one would make it unfair.
-pub fn Lineup.new(rounds: [Round], seed: u64) -> Lineup {
+pub fn Lineup.new(rounds: [Round], finished: [Row], seed: u64) -> Lineup {
   claim Habit.fair.makes(result.fair, first_rolls(seed)) and result.imagined.size == 100
-  claim repeats(result.imagined) == expected_repeats(rounds)
+  claim repeats(result.imagined) == expected_repeats(rounds, finished)
+  claim if sample(finished) is some(latest) { repeats(result.imagined) == latest.average() }
 
   var rng = random.new(seed)
   fair = Habit.fair.draw(dice.roll(row_size, edit rng))
-  imagined = row_with(expected_repeats(rounds), edit rng)
+  imagined = row_with(expected_repeats(rounds, finished), edit rng)
   Lineup { imagined, fair, is_fair_first: rng.chance(0.5) }
 }
 

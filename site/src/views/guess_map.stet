@@ -1,7 +1,7 @@
-// Where the mirror's row came from: every urn, placed by its repeat rate and the player's guess.
+// Where the mirror's row came from, and every urn, placed by its repeat rate and the player's guess.
 import ../rules/balls { pairs, repeats }
 import ../rules/habit { Habit }
-import ../rules/intuition
+import ../rules/intuition { Sample }
 import ../rules/round { Round }
 import ../wording
 
@@ -25,14 +25,19 @@ fn crowds(rounds: [Round]) -> List<List<Round>> {
   found.values()
 }
 
-pub view GuessMap(rounds: [Round]) {
-  rate = intuition.fair_rate(rounds)
+pub view GuessMap(rounds: [Round], sample: Sample?) {
+  rate = sample?.rate() else intuition.fair_rate(rounds)
 
   <section class="guess-map panel">
     <div class="reading">
       <h2>"To you, fair repeats {wording.rate(rate)} of the time"</h2>
-      <p>"A fair urn repeats 50% of the time, so {wording.leaning(rate, rounds)}"</p>
-      <p class="muted">{wording.basis(rounds)}</p>
+      if sample is some(latest) {
+        <p>"A fair urn repeats 50% of the time. {wording.row_leaning(latest)}"</p>
+        <p class="muted">{wording.row_basis(latest, rounds)}</p>
+      } else {
+        <p>"A fair urn repeats 50% of the time, so {wording.leaning(rate, rounds)}"</p>
+        <p class="muted">{wording.basis(rounds)}</p>
+      }
     </div>
     <figure>
       <svg height={height} role="img" aria-label="Your guesses, by how often each urn repeated">

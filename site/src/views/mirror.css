@@ -13,3 +13,5 @@ header p { margin-top: 0.25rem }
 }
 .candidate h3 { text-align: center }
 .candidate button { justify-self: center }
+
+.invitation { flex-flow: row wrap; align-items: center; justify-content: space-between; margin-top: 1rem }

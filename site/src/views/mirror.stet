@@ -2,37 +2,48 @@
 import ../rules/balls { Color, repeats }
 import ../rules/intuition { Lineup }
 import ../rules/round { Round }
+import ../rules/rows { Row }
 import ./guess_map { GuessMap }
 import ./mantel { Mantel }
 import ./rack { Strip }
 import ./run_bars { RunBars }
 import ./tally { Tally }
 
-pub view Mirror(rounds: List<Round>) {
+pub view Mirror(rounds: List<Round>, finished: List<Row>, on.make_row) {
   var deal_number = 1
   live missing = intuition.urns_needed - rounds.size
+  source = if finished.is_empty() { "guesses" } else { "latest rows" }
 
   if @missing > 0 {
     <section class="panel">
       <h2>"What does fair look like to you?"</h2>
       <p class="muted">
-        "Open {@missing.with_noun("more urn", "more urns")}, and the mirror will turn your guesses "
+        "Open {@missing.with_noun("more urn", "more urns")}, and the mirror will turn your {source} "
         "into a row of balls, and set it beside a truly fair one."
       </p>
       <Mantel rounds={rounds}/>
     </section>
   } else {
-    <Deal key={@deal_number} rounds={rounds} on.again={@deal_number += 1}/>
+    <Deal key={@deal_number} rounds={rounds} finished={finished} on.again={@deal_number += 1}/>
+  }
+  if finished.is_empty() {
+    <section class="invitation panel">
+      <p class="muted">
+        "Guesses say only so much. Make a row of your own, and the mirror will go by that."
+      </p>
+      <button on.click={on.make_row()}>"Make a row"</button>
+    </section>
   }
 }
 
-// The rows have no names or tallies until the player has picked one. A deal keeps the rounds that
-// it began with, since a row that changed with another tab's guess would give itself away.
-view Deal(rounds: List<Round>, on.again) {
+// The rows have no names or tallies until the player has picked one. A deal keeps the rounds and
+// rows that it began with, since a row that changed with another tab's move would give itself away.
+view Deal(rounds: List<Round>, finished: List<Row>, on.again) {
   var dealt_from = rounds
+  var made_rows = finished
   var seed = Random.bytes(8).load_le64(0)
   var has_picked_fair: Bool? = none
-  live lineup = Lineup(@dealt_from, @seed)
+  live lineup = Lineup(@dealt_from, @made_rows, @seed)
 
   fn pick(is_fair: Bool) {
     @has_picked_fair = is_fair
@@ -65,7 +76,7 @@ view Deal(rounds: List<Round>, on.again) {
       }
     </div>
   </section>
-  if @has_picked_fair is not none { <GuessMap rounds={@dealt_from}/> }
+  if @has_picked_fair is not none { <GuessMap rounds={@dealt_from} sample={intuition.sample(@made_rows)}/> }
 }
 
 table title(has_picked_fair: Bool?) -> Str {
