@@ -2,7 +2,6 @@
 import test_tabs { BrowserTab, css, open_tab, wait }
 
 import ./helpers { key_in, open_saved, open_studio, read_rack, saved_rows, sealed_game }
-import ./rules/habit { Habit }
 import ./rules/helpers as rule_helpers { paired, solid }
 
 with test_tabs
@@ -176,4 +175,22 @@ test "a tab that has fallen behind doesn't bring back rows that were erased" {
   tab.press("g")
   expect_draft(tab, "")
   expect tab.count(css("tbody tr")) == 0
+}
+
+test "making a row doesn't undo a move that this tab hasn't heard of" {
+  tab = open_saved(sealed_game(:choppy, "GB", drawn: 10))
+  tab.click("Be the urn")
+  tab.store(:unsent, "rows", saved_rows([], draft: solid[..98]))
+  newer = sealed_game(:choppy, "GB", drawn: 15)
+  tab.store(:unsent, "game", newer, is_heard: false)
+  for label in ["Gold", "Take back", "Blue", "Gold", "Make another"] { tab.click(label) }
+  expect tab.count(css("tbody tr")) == 1 and tab.stored(:unsent, "game") == newer
+}
+
+test "nor does a guess undo a row that this tab hasn't heard of" {
+  tab = open_saved(sealed_game(:choppy, "GB", drawn: 10))
+  newer = saved_rows([solid], draft: "GB")
+  tab.store(:unsent, "rows", newer, is_heard: false)
+  tab.click("Choppy")
+  expect tab.texts(css(".purse")) == ["130 points"] and tab.stored(:unsent, "rows") == newer
 }

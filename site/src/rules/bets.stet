@@ -40,7 +40,7 @@ pub fn marks(row: [Color]) -> List<Bool> {
 }
 
 pub fn right_bets(row: [Color]) -> Int {
-  claim result == marks(row).count(is_marked => is_marked)
+  claim result == range_list(0, row.size).count(i => marks(row)[i])
 
   marks(row).count(is_marked => is_marked)
 }

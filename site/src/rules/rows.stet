@@ -32,8 +32,8 @@ pub fn Rows.is_empty(self) -> Bool { @finished.is_empty() and @draft?.size == 0 
 
 // The row whose result is showing.
 pub fn Rows.just_finished(self) -> Row? {
-  claim result == if @draft is none { @finished.last() } else { none }
   claim (result is none) == (@draft is not none)
+  claim if result is some(row) { row == @finished[@finished.size - 1] }
 
   if @draft is none { @finished.last() } else { none }
 }
