@@ -84,7 +84,9 @@ def check_habits(browser):
 
 
 def check_seal(browser):
-    for screen, part in [("Play", ".choice"), ("Review", "tbody .ball"), ("Mirror", ".panel .mantel")]:
+    for screen, part in [
+        ("Play", ".choice"), ("Review", "tbody .ball"), ("Mirror", ".panel .mantel"), ("Be the urn", ".pad")
+    ]:
         documents = set()
         for habit, inside in [("streaky", "BB"), ("fair", "GG"), ("choppy", "GB")]:
             balls = row("GGBGBBBGBG" + inside * 15)
@@ -98,6 +100,22 @@ def check_seal(browser):
         assert len(documents) == 1, f"{screen} depends on what's sealed"
 
 
+def check_row(browser):
+    open_game(browser, ROUNDS)
+    browser.click("Be the urn")
+    for count, label in enumerate(["Gold", "Blue"] * 50, start=1):
+        browser.click(label)
+        if count in (2, 100):
+            for color, hue in [("gold", "warm"), ("blue", "blue")]:
+                expect_hue(browser, f".ball.{color}", "fill", hue)
+                expect_hue(browser, f"button.{color}", "background-color", hue)
+
+    # A ring has to be seen, and mustn't hide its ball.
+    assert styles(browser, ".ring", "fill") == {"none"}
+    assert styles(browser, ".ring", "stroke") == styles(browser, "h2", "color")
+    expect_verdict(browser, ".verdict", "dashed", "warm")
+
+
 with open_site() as site:
-    for check in [check_balls, check_verdicts, check_habits, check_seal]:
+    for check in [check_balls, check_verdicts, check_habits, check_seal, check_row]:
         check(site)
