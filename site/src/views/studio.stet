@@ -15,6 +15,9 @@ fn make_another() {
 }
 
 pub view Studio(rows: Rows) {
+  // This changes only when a row is finished, so the list's bets aren't worked out at every press.
+  live finished = rows.finished
+
   <section id="studio" class="panel" tabindex="-1" aria-label="Your row">
     <header>
       <h2>"Can you pass for a coin?"</h2>
@@ -35,7 +38,7 @@ pub view Studio(rows: Rows) {
       </div>
     }
   </section>
-  if not rows.finished.is_empty() { <RowList finished={rows.finished}/> }
+  if not @finished.is_empty() { <RowList finished={@finished}/> }
 }
 
 // The buttons stay where they are once the row is finished, and keep the focus. So a press too many
