@@ -52,6 +52,12 @@ fn press(key: KeyEvent) {
   }
 }
 
+// Moving the focus also brings the rack into view on a phone.
+fn go_to_studio() {
+  @screen = :studio
+  Window.focus("studio")
+}
+
 action ask_to_start_over() {
   skip if running
 
@@ -110,7 +116,7 @@ view Page() {
           :mirror => <Mirror
             rounds={game.rounds}
             finished={session.rows.finished}
-            on.make_row={@screen = :studio}
+            on.make_row={go_to_studio()}
           />
           :studio if session.has_unreadable_rows => <Unreadable what="list of rows"/>
           :studio => <Studio rows={session.rows}/>

@@ -178,6 +178,7 @@ test "the list and a reopened row fit the window" {
     tab.resize(width, 660)
     expect not tab.overflows_horizontally(css("html"))
     expect not tab.overflows_horizontally(css(".ledger"))
+    expect tab.bounding_box(css("tbody tr:first-child .verdict")).width > 200.0
     tab.click("Reopen row 2")
     box = tab.bounding_box(role(:dialog))
     expect box.x >= 0.0 and box.x + box.width <= F64(width)

@@ -208,6 +208,7 @@ fn expect_reflection(tab: BrowserTab, rate: Str, repeats: Int, rows: Str, lean: 
 test "until a row is finished, the mirror goes by guesses and invites me to make one" {
   tab = open_mirror(flawless()[..each(9, 10)])
   tab.click("Make a row")
+  expect tab.is_focused(css("#studio"))
   key_in(tab, "GGG")
   expect tab.is_visible("97 balls to go")
   tab.click("Mirror")

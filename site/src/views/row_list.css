@@ -3,7 +3,7 @@
 span.verdict { display: inline-block; padding: 0.15rem 0.6rem; font-size: 0.9rem; white-space: normal }
 
 /* On a phone each row is a card, whose verdict gets a line of its own. */
-.ledger :global(td:last-child) { grid-column: 1 / -1 }
+.ledger :global(td:last-child) { flex-basis: 100% }
 
 .reopened { width: min(64rem, 100vw - 1rem); max-width: none; padding: 0; border-radius: 20px }
 .reopened .panel { border: 0 }
