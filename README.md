@@ -56,7 +56,8 @@ and positions, and the colors of the balls, the verdicts and the habits.
 - Proved: no draw, purchase or guess changes the habit or the balls, which come out in order, one at
   a time. Only a guess opens the urn, which then has that habit and just the balls that came out. No
   move rewrites an earlier round, and Start over waits for a yes in a dialog.
-- Refused by the compiler: a save anywhere but in session.stet's `make_move` and `start_over`.
+- Refused by the compiler: a save anywhere but in session.stet's `make_move`, `change_rows` and
+  `start_over`.
 - Only tested: that the dice are even and differ from seed to seed, that no seed is passed over, and
   that `make_move` saves just the proved move. So is that the urn is saved before its first ball,
   and that a reload, a second tab or a killed browser keeps it.
@@ -74,19 +75,44 @@ and positions, and the colors of the balls, the verdicts and the habits.
   of each screen's for three urns that are waiting for a guess.
 - The habit is in the browser's storage, so someone who opens the developer tools can peek.
 
-It's also proved that the points add up and never go below zero, and that once the balls are out, a
-guess is always taken, and so is a purchase if there are 5 points and 5 balls left. The mirror's
-fair row is proved to be a coin toss for each of its seed's first 100 rolls, whatever you guessed,
-and the other row to have exactly as many repeats as were worked out from your guesses. That working
-is only tested, and so is hiding which row is which. It's proved that the mirror finds that you
-expect too few streaks, or too many, only if the review faults a guess that erred that way. That it
-ever finds so, and the sentence that it shows, are only tested.
-
 **A bet depends only on the balls before it in that row.**
 
-**Every count, mark and giveaway matches the row shown, and a finished row never changes.**
+- Proved: each bet is on whatever followed the last two steps more often among the balls before it,
+  and otherwise on a switch. Of two rows that start alike and then differ, the page calls that ball
+  rightly in just one, whatever comes later. Taking a ball back leaves just the balls before it.
+- Only tested: that the page gives the bets the row that it shows.
+
+**Every count, mark and giveaway matches the row shown, and a finished row never changes.** Only a
+row's balls are stored.
+
+- Proved: a ball is marked exactly when the bet on it was right, the right bets are the marked
+  balls, and each giveaway is found exactly when its number is past the limit.
+- Proved: a press adds just its ball, and the hundredth finishes the row. Then no ball is added or
+  taken back until another row is begun. No press changes, moves or drops a finished row, and a
+  press is ignored unless the saved rows are the ones that its tab holds.
+- Only tested: the rings, numbers and words that the result and the list show, that a row in
+  progress shows nothing to steer by, the keys, and the 8%. So is that `change_rows` saves just the
+  proved press, and that a reload or a killed browser keeps it.
 
 **Making rows never changes your points, your guesses or the sealed urn.**
+
+- The rows are saved under a key of their own, and their rules are never given the game.
+- Only tested: that a press leaves the saved game as it was, byte for byte, even after a move that
+  its tab hasn't heard of. The prover can't say which key a save goes to.
+
+It's also proved that the points add up and never go below zero, and that once the balls are out, a
+guess is always taken, and so is a purchase if there are 5 points and 5 balls left. The mirror's
+fair row is proved to be a coin toss for each of its seed's first 100 rolls, whatever you did.
+Hiding which row is which is only tested, and so are the mirror's rates and sentences.
+
+- With finished rows, it's proved that the other row has the average repeats of the latest three, or
+  of all if there are fewer, with halves rounded up. A lean is found exactly when their total is
+  outside a coin's usual range.
+- With none, that row is proved to have exactly as many repeats as were worked out from your
+  guesses, and that working is only tested. It's proved that the mirror finds that you expect too
+  few streaks, or too many, only if the review faults a guess that erred that way. That it ever
+  finds so is only tested.
+- That the page shows the lean from your rows, once you have any, is only tested.
 
 ## Choices that the owner has settled
 
@@ -110,11 +136,18 @@ ever finds so, and the sentence that it shows, are only tested.
 - **There's no last urn.** Start over, in the review, erases the game and your rows. A saved game
   that can't be read, or whose points don't add up, is left as it is, and the page says so and offers
   Start over. So are rows that can't be read, and meanwhile the game goes on without them.
+- **A finished row's result** stays up, even after a reload, until you choose Make another. The
+  buttons stay where they were, switched off, so that a tap too many lands on nothing. A ring marks
+  each ball that the page called. An earlier row reopens in a dialog, where the keys do nothing.
+- **A coin's usual range** is given as 40 to 59 for right bets too, and as 5 or more for the longest
+  run. In the list, a row's verdict is the names of its giveaways.
+- **The mirror** invites you to make a row even while it's shut. A pair that has been dealt keeps
+  the guesses and rows that it began with.
 - **The mirror's map** has dots for the latest five urns with the same guess and rate, and a count
   for the rest.
 
 ## Parts
 
 The page uses Stet's look, tabs, dialogs, toasts, tooltips, shortcuts, icons and data table. It leaves
-out the shortcuts' palette and help sheet, since its five keys fit on one line. This copy of Stet
-has no part for charts, so those are SVG written by hand.
+out the shortcuts' palette and help sheet, since each screen's keys fit on one line. This copy of
+Stet has no part for charts, so those are SVG written by hand.
