@@ -72,6 +72,15 @@ pub fn change_rows(press: Press) {
 fn apply_press(press: Press, edit newest: Rows, seen: Rows) {
   claim keeps_finished(old newest, newest)
   claim if old newest != seen { identical(newest, old newest) }
+  claim if old newest == seen {
+    match (press, seen.draft) {
+      (:add(color), some(draft)) if draft.size < 99 => newest.draft == draft + [color]
+      (:add(color), some(draft)) => newest.just_finished() == draft + [color]
+      (:take_back, some(draft)) => newest.draft == draft[..max(draft.size - 1, 0)]
+      (:begin_another, none) => newest.draft?.size == 0
+      else => identical(newest, old newest)
+    }
+  }
 
   if newest != seen { return }
   match press {
