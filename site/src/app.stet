@@ -112,7 +112,11 @@ view Page() {
         match @screen {
           _ if session.is_unreadable => <Unreadable what="game"/>
           :play => <Play game={game} on.look_in_mirror={@screen = :mirror}/>
-          :review => <Review rounds={game.rounds} has_rows={not session.rows.is_empty()} on.start_over={ask_to_start_over()}/>
+          :review => <Review
+            rounds={game.rounds}
+            has_rows={not session.rows.is_empty()}
+            on.start_over={ask_to_start_over()}
+          />
           :mirror => <Mirror
             rounds={game.rounds}
             finished={session.rows.finished}

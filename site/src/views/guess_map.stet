@@ -1,4 +1,5 @@
-// Where the mirror's row came from, and every urn, placed by its repeat rate and the player's guess.
+// Where the mirror's row came from, and every urn, placed by its repeat rate and the player's
+// guess.
 import ../rules/balls { pairs, repeats }
 import ../rules/habit { Habit }
 import ../rules/intuition { Sample }

@@ -76,7 +76,9 @@ view Deal(rounds: List<Round>, finished: List<Row>, on.again) {
       }
     </div>
   </section>
-  if @has_picked_fair is not none { <GuessMap rounds={@dealt_from} sample={intuition.sample(@made_rows)}/> }
+  if @has_picked_fair is not none {
+    <GuessMap rounds={@dealt_from} sample={intuition.sample(@made_rows)}/>
+  }
 }
 
 table title(has_picked_fair: Bool?) -> Str {

@@ -59,7 +59,9 @@ pub view BareStrip(row: [Color], columns: Int, sockets: Int) {
     class="strip"
     viewBox="0 0 {columns * cell} {sockets.ceil_div(columns) * cell}"
     role="img"
-    aria-label={if row.is_empty() { describe(row) } else { row.map(color => color.name).join(", ") }}
+    aria-label={
+      if row.is_empty() { describe(row) } else { row.map(color => color.name).join(", ") }
+    }
   >
     <Sockets count={sockets} columns={columns}/>
     for i, color in row key i {

@@ -8,7 +8,9 @@ pub view Review(rounds: List<Round>, has_rows: Bool, on.start_over) {
     <h2>"Judgment or luck?"</h2>
     if rounds.is_empty() {
       <p class="muted">"Name your first urn’s habit, and your guess will be reviewed here."</p>
-      if has_rows { <p><button on.click={on.start_over()}>"Start over"</button></p> }
+      if has_rows {
+        <p><button on.click={on.start_over()}>"Start over"</button></p>
+      }
     } else {
       <p class="summary muted">{summary(rounds)}</p>
       <dl class="verdicts">

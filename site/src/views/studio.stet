@@ -63,7 +63,10 @@ view Pad(rows: Rows) {
         {label}
       </button>
     }
-    <button aria-disabled={draft is none or draft?.size == 0} on.click={session.change_rows(:take_back)}>
+    <button
+      aria-disabled={draft is none or draft?.size == 0}
+      on.click={session.change_rows(:take_back)}
+    >
       "Take back"
     </button>
     <footer><KeyHints listed={keys.row_commands()}/></footer>
