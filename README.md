@@ -7,6 +7,8 @@ of three habits, each equally likely. A **streaky** urn repeats its last color 3
 - **Play.** Ten balls are free, and each 5 more cost 5 points, up to 40 balls. You start with 30
   points, and naming the habit wins 100. The reveal charts each habit's odds after every ball, and
   you can drag along it. The keys are S, F and C to guess, M for more and N for the next urn.
+- **Pour the rest**, or R, is offered on Play's reveal while balls are left inside. It brings them all
+  out for free, and that urn shows 40 balls from then on. Once you move on, it can't be poured.
 - **Review** lists your urns, and tells good judgment from good luck.
 - **Mirror** opens after ten urns. It makes 100 balls that match your idea of fair, sets them beside
   100 coin tosses, and asks which is which. That idea comes from your latest three finished rows, or
@@ -100,6 +102,9 @@ row's balls are stored.
 - Only tested: that a press leaves the saved game as it was, byte for byte, even after a move that
   its tab hasn't heard of. The prover can't say which key a save goes to.
 
+**The poured balls are the ones that buying would have brought out, in the same order, and pouring
+never costs or earns a point.**
+
 It's also proved that the points add up and never go below zero, and that once the balls are out, a
 guess is always taken, and so is a purchase if there are 5 points and 5 balls left. The mirror's
 fair row is proved to be a coin toss for each of its seed's first 100 rolls, whatever you did.
@@ -130,9 +135,14 @@ Hiding which row is which is only tested, and so are the mirror's rates and sent
 - **The rate from your guesses** is the repeat rate across the urns that you called fair. If there
   are none, it's halfway between your choppy and streaky guesses, with 0% or 100% for one that you
   never made. After only ten urns it's a rough estimate. The fair row is never picked for effect.
-- **A tab that has fallen behind** another, as a frozen one can, ignores its next guess or purchase
-  and shows the newest game. One whose rows are behind ignores its next press on a row in the same
-  way. Making a row in one tab never costs you a guess in another, nor the other way round.
+- **A guess is judged on the balls that were out when you made it.** Pouring changes neither its
+  verdict nor the odds that the verdict quotes, Review's totals or the mirror. The chart marks where
+  the poured balls begin.
+- **An urn that was opened before pouring existed** has nothing to pour, since its other balls
+  weren't kept. One that was still sealed can be poured after your guess.
+- **A tab that has fallen behind** another, as a frozen one can, ignores its next guess, purchase or
+  pour, and shows the newest game. One whose rows are behind ignores its next press on a row in the
+  same way. Making a row in one tab never costs you a guess in another, nor the other way round.
 - **There's no last urn.** Start over, in the review, erases the game and your rows. A saved game
   that can't be read, or whose points don't add up, is left as it is, and the page says so and offers
   Start over. So are rows that can't be read, and meanwhile the game goes on without them.
