@@ -7,7 +7,9 @@ limits site
   // Opening or drawing from a copy of the sealed urn would show what's in it. So only the game may
   // handle an urn, and only the session may make a move.
   only site/src/rules/game may use site/src/rules/urn.Urn.open, site/src/rules/urn.Urn.draw
+  only site/src/rules/game may use site/src/rules/urn.Urn.inside
   only site/src/session may use site/src/rules/game.Game.guess, site/src/rules/game.Game.draw
+  only site/src/session may use site/src/rules/game.Game.pour_rest
 
   // Whoever could see what a seed gives could turn down the urns that they didn't like.
   only site/src/rules/game may use site/src/rules/dice.Throw.new

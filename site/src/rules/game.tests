@@ -42,6 +42,43 @@ test "the starting points empty one urn, and only a win buys more" (seed: u64, g
   expect game.can_buy() == (game.rounds[0].habit == guess)
 }
 
+fn buy(edit game: Game, handfuls: Int) {
+  for _ in 0..handfuls {
+    game.buy_handful()
+    pour(edit game)
+  }
+}
+
+test "pouring shows for free what buying would have" (seed: u64, guess: Habit) {
+  var buyer = game_with_urn(seed)
+  buy(edit buyer, 6)
+
+  for handfuls in 0..=6 {
+    var game = game_with_urn(seed)
+    buy(edit game, handfuls)
+    game.guess(guess)
+    expect game.shown().size == 10 + 5 * handfuls and game.can_pour_rest() == (handfuls < 6)
+
+    (points, verdict) = (game.points, game.rounds[0].verdict())
+    for _ in 0..2 {
+      game.pour_rest()
+      expect game.shown() == buyer.shown() and not game.can_pour_rest()
+      expect (game.points, game.rounds[0].verdict()) == (points, verdict)
+    }
+  }
+}
+
+test "neither a sealed urn nor one that was left behind can be poured" (seed: u64) {
+  var game = game_with_urn(seed)
+  game.pour_rest()
+  expect game == game_with_urn(seed)
+
+  game.guess(:fair)
+  game.bring_urn(seed)
+  game.pour_rest()
+  expect game.shown().is_empty() and game.rounds[0].shown().size == 10
+}
+
 // Over 900 urns, 60 is more than four standard deviations.
 test "the three habits come up equally often" {
   habits = List.filled_by(900, seed => {

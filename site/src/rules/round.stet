@@ -6,8 +6,11 @@ import ./evidence { chance_of }
 import ./habit { Habit }
 import ./terms
 
-pub data Round { habit: Habit, balls: List<Color>, guess: Habit }
+// `balls` were out at the guess, and only they are judged and paid for. `poured` has the rest of
+// the urn, if the player asked to see it afterward.
+pub data Round { habit: Habit, balls: List<Color>, guess: Habit, poured: List<Color> = [] }
   where terms.free_balls <= balls.size <= terms.most_balls
+    and (poured.is_empty() or balls.size + poured.size == terms.most_balls)
 
 pub Round is Json
 
@@ -17,6 +20,9 @@ pub table Verdict | title: Str                        | is_sensible: Bool | is_r
   lucky           | "Against the evidence, but lucky" | false             | true
   misread         | "Against the evidence, and wrong" | false             | false
 }
+
+// Every ball that has come out, before the guess or after it.
+pub fn Round.shown(self) -> List<Color> { @balls + @poured }
 
 pub fn Round.is_right(self) -> Bool { @guess == @habit }
 
@@ -36,7 +42,7 @@ pub fn Round.verdict(self) -> Verdict {
   }
 }
 
-// What the urn turned out to be never changes whether the guess was sensible.
+// Neither what the urn turned out to be nor what was poured changes whether the guess was sensible.
 pub proof fn has_no_hindsight(one: Round, other: Round) {
   claim if one.balls == other.balls and one.guess == other.guess {
     one.verdict().is_sensible == other.verdict().is_sensible

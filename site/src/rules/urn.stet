@@ -42,6 +42,13 @@ pub fn Urn.shown(self) -> [Color] {
   @balls[..@drawn]
 }
 
+// The balls that haven't come out, in the order that they would.
+pub fn Urn.inside(self) -> [Color] {
+  claim @shown() + result == @contents()
+
+  @balls[@drawn..]
+}
+
 pub fn Urn.is_pouring(self) -> Bool { @drawn < @allowed }
 
 pub fn Urn.has_handful(self) -> Bool { @allowed + terms.handful <= terms.most_balls }
@@ -63,6 +70,7 @@ pub fn Urn.allow_handful(edit self) {
 pub fn Urn.open(self, guess: Habit) -> Round {
   proved require not @is_pouring()
   claim result.habit == @secret() and result.balls == @shown() and result.guess == guess
+  claim result.poured.is_empty()
 
-  Round { habit: @habit, balls: @shown(), guess }
+  Round { habit: @habit, balls: @shown(), guess, poured: [] }
 }
