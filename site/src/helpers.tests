@@ -11,6 +11,11 @@ pub fn played(letters: Str, habit: Habit, guess: Habit) -> Round {
   Round { habit, balls: row(letters), guess }
 }
 
+// A round that was guessed after `seen` of these 40 balls, and then poured.
+pub fn poured(letters: Str, seen: Int, habit: Habit, guess: Habit) -> Round {
+  Round { habit, balls: row(letters)[..seen], guess, poured: row(letters)[seen..] }
+}
+
 pub fn spell(balls: [Color]) -> Text {
   balls.map(color => if color == :gold { "G" } else { "B" }).join("")
 }

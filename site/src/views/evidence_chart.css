@@ -13,6 +13,8 @@ line { stroke: var(--border) }
 .cursor { stroke: var(--muted-foreground); stroke-dasharray: 2 4 }
 .bought { fill: white; opacity: 0.04 }
 text { fill: var(--muted-foreground); font-size: 12px }
+.guessed { stroke: var(--muted-foreground) }
+.poured { text-anchor: middle }
 .level { text-anchor: end; dominant-baseline: central }
 
 polyline {

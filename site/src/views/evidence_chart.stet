@@ -28,7 +28,8 @@ pub view EvidenceChart(round: Round) {
   var chosen: Int? = none
   var is_dragging = false
   var has_just_appeared = true
-  live count = round.balls.size
+  live row = round.shown()
+  live count = @row.size
   live number = min(@chosen else @count, @count)
 
   task outlast_double_click {
@@ -36,14 +37,20 @@ pub view EvidenceChart(round: Round) {
     @has_just_appeared = false
   }
 
+  task follow_poured_balls {
+    restart on @count
+
+    @chosen = none
+  }
+
   fn choose_ball_at(pointer: PointerEvent) {
     @chosen = (pointer.x / pointer.width * F64(@count)).ceil().to_int_clamped(1, @count)
   }
 
   <figure class="evidence">
-    <Odds row={round.balls[..@number]}/>
+    <Odds row={@row[..@number]}/>
     // The chart appears under the pointer that has just guessed. So it ignores hovering, and the
-    // second half of a double click, and opens on the odds that the verdict quotes.
+    // second half of a double click, and opens on the last ball.
     <div
       class="chart"
       role="presentation"
@@ -54,7 +61,7 @@ pub view EvidenceChart(round: Round) {
       on.pointercancel={@is_dragging = false}
     >
       <Plot round={round} number={@number}/>
-      <Strip row={round.balls} columns={@count}/>
+      <Strip row={@row} columns={@count}/>
     </div>
     <input
       type="range"
@@ -65,7 +72,7 @@ pub view EvidenceChart(round: Round) {
       value={@number}
       on.input={@chosen = value}
     />
-    <figcaption class="muted">{wording.last_ball(round.balls[..@number])}</figcaption>
+    <figcaption class="muted">{wording.last_ball(@row[..@number])}</figcaption>
   </figure>
 }
 
@@ -81,32 +88,40 @@ view Odds(row: [Color]) {
 }
 
 view Plot(round: Round, number: Int) {
-  x = across(number, round.balls.size)
+  row = round.shown()
+  x = across(number, row.size)
 
   <svg class="plot" role="img" aria-label="The odds of each habit after every ball">
-    <Backdrop count={round.balls.size}/>
+    <Backdrop guessed_after={round.balls.size} count={row.size}/>
     <line class="cursor" x1="{x}%" x2="{x}%" y2="100%"/>
     <svg viewBox="0 0 100 100" preserveAspectRatio="none">
       for one in Habit.all {
         <polyline
           class="{one.name}"
           class.truth={one == round.habit}
-          points={line_through(evidence.trail(one, round.balls))}
+          points={line_through(evidence.trail(one, row))}
         />
       }
     </svg>
     for one in Habit.all {
-      y = down(evidence.probability(one, round.balls[..number]))
+      y = down(evidence.probability(one, row[..number]))
       <circle class="{one.name}" cx="{x.to_fixed(1)}%" cy="{y.to_fixed(1)}%" r="6"/>
     }
   </svg>
 }
 
-view Backdrop(count: Int) {
-  if count > terms.free_balls {
+view Backdrop(guessed_after: Int, count: Int) {
+  guess_edge = F64(guessed_after * 100) / F64(count)
+
+  if guessed_after > terms.free_balls {
     edge = F64(terms.free_balls * 100) / F64(count)
-    <rect class="bought" x="{edge.to_fixed(1)}%" width="{100.0 - edge}%" height="100%"/>
+    <rect class="bought" x="{edge.to_fixed(1)}%" width="{guess_edge - edge}%" height="100%"/>
     <text x="{edge}%" y="-5">"bought"</text>
+  }
+  if count > guessed_after {
+    <line class="guessed" x1="{guess_edge}%" x2="{guess_edge}%" y2="100%"/>
+    // It's centered, since a single handful leaves "bought" no room on a phone.
+    <text class="poured" x="{(guess_edge + 100.0) / 2.0}%" y="-5">"poured"</text>
   }
   for level in [0, 50, 100] {
     <line x2="100%" y1="{100 - level}%" y2="{100 - level}%"/>

@@ -50,7 +50,9 @@ pub view Ledger(rounds: List<Round>) {
         >
           <Icon name={icons.chart_line}/>"Urn {entry.number}"
         </button>
-        "balls" => <div class="seen"><Strip row={round.balls} columns={terms.most_balls / 2}/></div>
+        "balls" => <div class="seen">
+          <Strip row={round.shown()} columns={terms.most_balls / 2}/>
+        </div>
         "guess" => <span class="habit {round.guess.name}">{entry.guess}</span>
         "habit" => <span class="habit {round.habit.name}">{entry.habit}</span>
         "verdict" => <span class="verdict" class.sensible={round.verdict().is_sensible}>

@@ -21,5 +21,5 @@ pub view Reveal(round: Round, children: view()) {
     <p>{wording.explanation(round)}</p>
   </div>
   <EvidenceChart round={round}/>
-  if wording.streak_note(round.balls) is some(note) { <p class="streak-note">{note}</p> }
+  if wording.streak_note(round.shown()) is some(note) { <p class="streak-note">{note}</p> }
 }

@@ -25,8 +25,8 @@ pub view Review(rounds: List<Round>, has_rows: Bool, on.start_over) {
       <Ledger rounds={rounds}/>
       <footer>
         <p class="muted">
-          "A guess is sensible if the balls you saw made it the favorite, or at least three "
-          "quarters as likely as the favorite. What the urn turned out to be plays no part."
+          "A guess is sensible if the balls you had seen by then made it the favorite, or at least "
+          "three quarters as likely as the favorite. What the urn turned out to be plays no part."
         </p>
         <button on.click={on.start_over()}>"Start over"</button>
       </footer>
