@@ -12,6 +12,7 @@ MOVES = [
     [],  # The first urn comes by itself.
     ["See 5 more for 5 points"],
     ["Fair"],
+    ["Pour the rest"],
     ["Next urn"],
     ["Review", "Start over", "Erase"],
 ]

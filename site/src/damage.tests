@@ -25,7 +25,7 @@ test "no pour, move or reload writes over such a game, even in a tab that hasn't
 
   text = sound_game().replace("streaky", "sticky")
   tab.store(:unsent, "game", text, is_heard: each(true, false))
-  tab.press(each("f", "m", "n"))
+  tab.press(each("f", "m", "n", "r"))
   wait(3s)
   expect tab.stored(:unsent, "game") == text
   tab.reload()

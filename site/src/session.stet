@@ -25,7 +25,7 @@ live saved_rows = storage.slot(rows_key, Rows(), area: :unsent)
 pub live rows = @saved_rows.value
 pub live has_unreadable_rows = @saved_rows.is_unreadable and not @saved_rows.has_failed
 
-type Move = bring_urn(seed: u64) | draw | buy_handful | guess(Habit)
+type Move = bring_urn(seed: u64) | draw | buy_handful | guess(Habit) | pour_rest
 
 fn make_move(move: Move) {
   seen = @current
@@ -37,23 +37,32 @@ fn make_move(move: Move) {
   @saved.change(it => apply(move, edit it, seen))
 }
 
-// A tab that was frozen may have `seen` an older game than the one that's saved. Its purchase or
-// guess was meant for other balls, so it only catches up.
+// A tab that was frozen may have `seen` an older game than the one that's saved. Its purchase,
+// guess or pour was meant for other balls, so it only catches up.
 fn apply(move: Move, edit newest: Game, seen: Game) {
   claim game.keeps_its_word(old newest, newest)
-  claim if old newest != seen and move is :buy_handful | :guess(_) { identical(newest, old newest) }
+  claim if old newest != seen and move is :buy_handful | :guess(_) | :pour_rest {
+    identical(newest, old newest)
+  }
+
+  claim if move == :pour_rest { newest.points == old newest.points }
+  claim if move == :pour_rest and old newest == seen and seen.can_pour_rest() {
+    game.is_poured_out(old newest, newest)
+  }
 
   match move {
     :bring_urn(seed) => newest.bring_urn(seed)
     :draw => newest.draw()
     :buy_handful => if newest == seen { newest.buy_handful() }
     :guess(choice) => if newest == seen { newest.guess(choice) }
+    :pour_rest => if newest == seen { newest.pour_rest() }
   }
 }
 
 pub fn bring_urn() { make_move(:bring_urn(new_seed())) }
 pub fn buy_handful() { make_move(:buy_handful) }
 pub fn guess(choice: Habit) { make_move(:guess(choice)) }
+pub fn pour_rest() { make_move(:pour_rest) }
 
 fn new_seed() -> u64 { Random.bytes(8).load_le64(0) }
 

@@ -5,11 +5,13 @@ import ../rules/game { Game }
 import ../rules/habit { Habit }
 import ../session { Press }
 
-pub type Move = guess(Habit) | buy | next_urn
+pub type Move = guess(Habit) | buy | pour_rest | next_urn
 
 pub fn commands(game: Game) -> List<Command<Move>> {
   if game.urn is none {
-    return [Command { id: Move.next_urn, label: "next urn", keys: "n" }]
+    next = Command { id: Move.next_urn, label: "next urn", keys: "n" }
+    if not game.can_pour_rest() { return [next] }
+    return [Command { id: Move.pour_rest, label: "pour the rest", keys: "r" }, next]
   }
 
   [

@@ -17,6 +17,7 @@ pub fn make_move(move: Move) {
   match move {
     :guess(choice) => session.guess(choice)
     :buy => session.buy_handful()
+    :pour_rest => session.pour_rest()
     :next_urn => next_urn()
   }
 }
@@ -29,7 +30,13 @@ pub view Play(game: Game, on.look_in_mirror) {
     <section class="panel">
       if game.revealed() is some(round) {
         <Reveal key={game.urn_number()} round={round}>
-          <button class="primary" on.click={next_urn()}>"Next urn"</button>
+          // This takes the focus when the first button goes.
+          <div class="moves" tabindex="-1">
+            if game.can_pour_rest() {
+              <button on.click={session.pour_rest()}>"Pour the rest"</button>
+            }
+            <button class="primary" on.click={next_urn()}>"Next urn"</button>
+          </div>
         </Reveal>
       } else {
         <Decision game={game}/>

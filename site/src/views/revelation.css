@@ -1,4 +1,5 @@
-header { display: flex; align-items: start; justify-content: space-between; gap: 1rem }
+/* Buttons that don't fit beside the heading go above it, since the guesses were below. */
+.top-line { display: flex; flex-wrap: wrap-reverse; align-items: center; justify-content: space-between; gap: 0.5rem 1rem }
 header :global(button) { flex: none }
 em { color: var(--habit) }
 

@@ -7,6 +7,7 @@ import ./tally { Tally }
 // The urn on the table, and the balls that have come out of it.
 pub view Stage(game: Game) {
   row = game.shown()
+  is_poured = game.revealed() is some(round) and not round.poured.is_empty()
 
   <section id="stage" class="stage panel" tabindex="-1" aria-label="The table">
     <p class="urn-number">"Urn {game.urn_number()}"</p>
@@ -18,7 +19,7 @@ pub view Stage(game: Game) {
     </svg>
     <Tally row={row}/>
     <p class="sr-only" role="status">
-      if game.can_guess() { {rack.describe(row)} }
+      if game.can_guess() or is_poured { {rack.describe(row)} }
     </p>
   </section>
 }
