@@ -138,6 +138,9 @@ Hiding which row is which is only tested, and so are the mirror's rates and sent
 - **A guess is judged on the balls that were out when you made it.** Pouring changes neither its
   verdict nor the odds that the verdict quotes, Review's totals or the mirror. The chart marks where
   the poured balls begin.
+- **On a phone or a small tablet,** more than ten balls under the chart stand ten to a shelf. A ring
+  marks the chart's ball, and a tap picks another. Where the reveal is narrow, its two buttons go
+  above the heading, clear of where the guesses were.
 - **An urn that was opened before pouring existed** has nothing to pour, since its other balls
   weren't kept. One that was still sealed can be poured after your guess.
 - **A tab that has fallen behind** another, as a frozen one can, ignores its next guess, purchase or

@@ -116,6 +116,20 @@ def check_row(browser):
     expect_verdict(browser, ".verdict", "dashed", "warm")
 
 
+def check_tabs(browser):
+    """Each tab's words are at least 6 pixels from the inside of its focus ring."""
+    open_game(browser, ROUNDS)
+    gaps = browser.run("""[...document.querySelectorAll('[role=tab]')].map(tab => {
+        tab.focus({focusVisible: true})
+        const words = document.createRange()
+        words.selectNodeContents(tab)
+        const text = words.getBoundingClientRect(), box = tab.getBoundingClientRect()
+        const offset = parseFloat(getComputedStyle(tab).outlineOffset)
+        return Math.min(text.left - box.left, box.right - text.right) + offset
+    })""")
+    assert len(gaps) == 4 and min(gaps) >= 6, gaps
+
+
 with open_site() as site:
-    for check in [check_balls, check_verdicts, check_habits, check_seal, check_row]:
+    for check in [check_balls, check_verdicts, check_habits, check_seal, check_row, check_tabs]:
         check(site)

@@ -254,3 +254,32 @@ test "the second half of a double click on a guess can't land on either button" 
   tab.double_click(pour)
   expect tab.texts(css(".urn-number, .odds .muted")) == ["Urn 1", "Odds after 40 balls"]
 }
+
+test "on a phone the chart's balls stand on shelves, large enough to read" {
+  set_time_limit(120s)
+  tab = open_after([poured(streaky_urn, 10, :streaky, :streaky)])
+  expect tab.is_visible(css(".chart .strip")) and not tab.is_visible(css(".shelves"))
+  (width, height) = each((340, 640), (844, 390))
+  tab.resize(width, height)
+  if each(false, true) {
+    for label in ["Review", "Replay urn 1"] { tab.click(label) }
+  }
+
+  wait(600ms)
+  expect not tab.is_visible(css(".chart .strip"))
+  expect_rack(tab, ".shelves", streaky_urn)
+  expect tab.bounding_box(css(".shelves .ball[cx='25'][cy='25']")).width >= 20.0
+  expect tab.bounding_box(css(".shelves .run-length[x='75'][y='75']")).height >= 11.0
+
+  // The ring follows the chart, and the chart follows a tap on a ball.
+  expect_ring(tab, 475, 175)
+  tab.type("Replay ball by ball", "4")
+  expect_ring(tab, 175, 25)
+  tab.tap(css(".shelves .ball[cx='25'][cy='75']"))
+  expect_ring(tab, 25, 75)
+  expect tab.is_visible("Odds after 11 balls")
+}
+
+fn expect_ring(tab: BrowserTab, x: Int, y: Int) {
+  expect tab.count(css(".ring")) == 1 and tab.count(css(".ring[cx='{x}'][cy='{y}']")) == 1
+}

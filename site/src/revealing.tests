@@ -30,7 +30,7 @@ test "each line follows its own habit's odds, above the balls that were shown" {
   expect ends_of_line(tab, "fair") == "3.3,66.7 10.0,66.7 16.7,71.4 23.3,60.0 … 96.7,54.9"
   expect ends_of_line(tab, "choppy") == "3.3,66.7 10.0,83.3 16.7,92.9 23.3,85.0 … 96.7,99.3"
   expect tab.count(css("polyline.fair.truth")) == 1 and tab.count(css(".truth")) == 1
-  expect read_rack(tab, ".strip", columns: 15) == toss_up
+  expect read_rack(tab, ".chart .strip", columns: 15) == toss_up
   expect tab.attribute(css(".bought"), "x") == "66.7%"
 }
 

@@ -42,6 +42,14 @@ figcaption { margin: 0; font-size: 0.9rem; text-align: center }
   .odds .muted { flex-basis: 100% }
 }
 
+.shelves { display: none; align-self: center; width: min(24rem, 100%) }
+
+/* This is wide enough for a phone on its side. */
+@media (max-width: 60rem) {
+  .long .chart :global(.strip) { display: none }
+  .shelves { display: block }
+}
+
 @keyframes trace {
   from { clip-path: inset(-10% 100% -10% 0) }
   to { clip-path: inset(-10% 0) }

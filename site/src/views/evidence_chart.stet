@@ -9,6 +9,7 @@ import ../wording
 import ./rack { Strip }
 
 const double_click_time = 500ms
+const shelf_size = 10
 
 // Balls are numbered from 1, and each has an equal share of the width.
 fn across(number: Int, count: Int) -> F64 { (F64(number) - 0.5) * 100.0 / F64(count) }
@@ -47,7 +48,14 @@ pub view EvidenceChart(round: Round) {
     @chosen = (pointer.x / pointer.width * F64(@count)).ceil().to_int_clamped(1, @count)
   }
 
-  <figure class="evidence">
+  fn choose_shelved_ball_at(pointer: PointerEvent) {
+    side = pointer.width / F64(shelf_size)
+    column = (pointer.x / side).floor().to_int_clamped(0, shelf_size - 1)
+    shelf = (pointer.y / side).floor().to_int_clamped(0, @count / shelf_size)
+    @chosen = min(shelf * shelf_size + column + 1, @count)
+  }
+
+  <figure class="evidence" class.long={@count > shelf_size}>
     <Odds row={@row[..@number]}/>
     // The chart appears under the pointer that has just guessed. So it ignores hovering, and the
     // second half of a double click, and opens on the last ball.
@@ -72,6 +80,20 @@ pub view EvidenceChart(round: Round) {
       value={@number}
       on.input={@chosen = value}
     />
+    // On a phone, these take the place of a strip that would be too small to read.
+    if @count > shelf_size {
+      <div
+        class="shelves"
+        role="presentation"
+        on.click={if not @has_just_appeared { choose_shelved_ball_at(event) }}
+      >
+        <Strip
+          row={@row}
+          columns={shelf_size}
+          ringed={List.filled_by(@count, i => i + 1 == @number)}
+        />
+      </div>
+    }
     <figcaption class="muted">{wording.last_ball(@row[..@number])}</figcaption>
   </figure>
 }
