@@ -43,10 +43,10 @@ and positions, and the colors of the balls, the verdicts and the habits.
 
 **A sensible guess that was unlucky is told apart from a guess against the evidence.**
 
-- Proved: a guess is judged sensible exactly when the balls that came out make it at least three
-  quarters as likely as every other habit. The true habit never affects that, and the best guess is
-  never blamed. The chances that are weighed are those of the rule that picks each next ball, given
-  an even die. A guess or a purchase is ignored unless the saved game is the one that its tab holds.
+- Proved: a guess is judged sensible exactly when the balls that came out before it make it at least
+  three quarters as likely as every other habit. The true habit never affects that, and the best
+  guess is never blamed. The chances that are weighed are those of the rule that picks each next
+  ball, given an even die. A guess or a purchase is ignored unless the saved game is the one that its tab holds.
 - Only tested: that the reveal, the review's totals, its table, its replays and the shelf of small
   urns give the sensible look to just the sensible guesses. So are the percentages, the chart, the
   wording and the totals themselves, and that the session passes on the game that its tab showed.
@@ -56,8 +56,9 @@ and positions, and the colors of the balls, the verdicts and the habits.
 - Proved: each new urn's seed comes from the browser's random bytes. That seed's dice alone pick its
   habit, and that same habit makes all 40 of its balls, by the stated odds, before any is shown.
 - Proved: no draw, purchase or guess changes the habit or the balls, which come out in order, one at
-  a time. Only a guess opens the urn, which then has that habit and just the balls that came out. No
-  move rewrites an earlier round, and Start over waits for a yes in a dialog.
+  a time. Only a guess opens the urn, which then has that habit and shows just the balls that came
+  out. No move rewrites a round, except that a pour adds the open urn's other balls to it. Start over
+  waits for a yes in a dialog.
 - Refused by the compiler: a save anywhere but in session.stet's `make_move`, `change_rows` and
   `start_over`.
 - Only tested: that the dice are even and differ from seed to seed, that no seed is passed over, and
@@ -70,8 +71,9 @@ and positions, and the colors of the balls, the verdicts and the habits.
 
 - Proved: the balls on the table, the points, the urn's number and the moves that are allowed don't
   depend on the habit or on the balls still inside, and there's no reveal while the urn is sealed.
-- Refused by the compiler, through package.stet: a view that opens an urn, draws or guesses on a
-  copy, reads the browser's storage or calls one of the JSON encoders that are listed there.
+- Refused by the compiler, through package.stet: a view that opens an urn or looks inside it, draws,
+  guesses or pours on a copy, reads the browser's storage or calls one of the JSON encoders that are
+  listed there.
 - Only tested: any other leak, such as through a method that's added later. Tests compare urns that
   differ only in what's sealed. They compare all of the stage's markup for generated urns, and all
   of each screen's for three urns that are waiting for a guess.
@@ -104,6 +106,18 @@ row's balls are stored.
 
 **The poured balls are the ones that buying would have brought out, in the same order, and pouring
 never costs or earns a point.**
+
+- Proved: a guess followed by a pour shows just the 40 balls that were sealed in, in the order that
+  buying brings them out. A pour adds those balls to the last round, and changes no points, no
+  verdict and no other round.
+- Proved: after a guess, there's something to pour exactly when fewer than 40 balls are out. There's
+  nothing once the urn has been poured, or while another is sealed. A pour is ignored unless the
+  saved game is the one that its tab holds.
+- Only tested: the button and the key, that every screen draws the poured balls, which balls the chart
+  calls bought, and that Review's totals and the mirror leave the poured ones out. So is that a
+  reload or a killed browser keeps a pour, and that older saved games open.
+- A tab that's still running the page from before pouring forgets every pour when it next saves, as
+  it does whenever a ball is drawn. The points and the guesses are kept.
 
 It's also proved that the points add up and never go below zero, and that once the balls are out, a
 guess is always taken, and so is a purchase if there are 5 points and 5 balls left. The mirror's

@@ -18,6 +18,16 @@ test "a saved game that can't be read isn't replaced without a word" {
   expect tab.stored(:unsent, "game") == text
 }
 
+test "nor is one whose poured or leftover balls don't make up an urn" {
+  tab = open_saved(sound_game())
+  tab.click("Fair")
+  sound = tab.stored(:unsent, "game") else ""
+  (field, damaged) =
+    each((`"poured":[`, `"poured":["gold"`), (`"leftover":[`, `"leftover":["gold",`))
+  tab.store(:unsent, "game", sound.replace(field, damaged))
+  expect tab.texts(css("h2")) == ["Your saved game can’t be read"]
+}
+
 test "no pour, move or reload writes over such a game, even in a tab that hasn't heard of it" {
   tab = open_urn(:fair, "GB")
   wait(each(1s, 3s))

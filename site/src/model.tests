@@ -24,6 +24,12 @@ fn verdict_on(letters: Str, truth: Habit, guess: Habit) -> Str {
   }
 }
 
+fn spoken(letters: Str) -> Text {
+  colors = if letters[0] == 'G' { ["gold", "blue"] } else { ["blue", "gold"] }
+  lengths = run_lengths(letters)
+  List.filled_by(lengths.size, i => "{lengths[i]} {colors[i % 2]}").join(", ")
+}
+
 fn play_round(inside: Str, truth: Habit, handfuls: Int, guess: Habit) {
   tab = open_urn(truth, inside)
   wait(3s)
@@ -47,6 +53,15 @@ fn play_round(inside: Str, truth: Habit, handfuls: Int, guess: Habit) {
   expect tab.texts(css("tbody span.habit, tbody .verdict")) == [guess.title, truth.title, verdict]
   expect tab.is_visible(css("tbody .sensible")) == verdict.starts_with("Sensible")
   expect_rack(tab, "tbody", seen, columns: 20)
+
+  // A pour shows the whole urn, and changes neither the points nor the verdict.
+  tab.click("Play")
+  expect tab.is_visible("Pour the rest") == (seen != inside)
+  tab.press("r")
+  expect tab.texts(css(".purse, h3")) == ["{points} points", verdict]
+  expect tab.attribute(css(".stage svg"), "aria-label") == spoken(inside)
+  expect tab.texts(css(".chart .run-length"))
+    == run_lengths(inside).filter(n => n > 1).map(n => "{n}")
 }
 
 type Handfuls = Int where 0 <= it <= 6

@@ -90,6 +90,17 @@ pub proof fn gives_nothing_away(one: Game, other: Game) {
   }
 }
 
+// An urn that's opened and then poured shows the very balls that buying was bringing out, all 40
+// and in their order.
+pub proof fn pours_what_buying_would(sealed: Game, opened: Game, poured: Game) {
+  claim if sealed.urn is some(urn)
+      and opened.urn is none
+      and keeps_its_word(sealed, opened)
+      and is_poured_out(opened, poured) {
+    poured.shown() == urn.contents() and poured.points == opened.points
+  }
+}
+
 pub fn Game.new() -> Game {
   claim result.points == 30 and result.rounds.is_empty() and result.urn is none
 
