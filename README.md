@@ -29,62 +29,85 @@ experimental, and has been tried only in Chromium.
 ## The rules that it keeps
 
 The rules and their claims are in site/src/rules, and the claims about the whole page are in
-site/src/app.stet and session.stet. A proof covers the calls that return, and it's proved that no
-move, count or verdict panics. No proof covers what a view draws. Tests read back its text, classes
-and positions, and the colors of the balls, the verdicts and the habits.
+site/src/app.stet and session.stet. Every proof below has these limits:
+
+- **What you see is only tested.** No proof says that a screen is given the right balls, or that it
+  draws the right numbers, words, colors and marks. Tests read those back.
+- **What a button or a key does is only tested.** The proofs say what each move does, and not that
+  your press makes that move. For example, it's only tested that choosing Streaky records Streaky.
+- **Saving is only tested:** that just the move's result is saved, and that it outlasts a reload, a
+  second tab or a killed browser. A saved urn's habit and balls are taken on trust. If the browser
+  can't save, the page says so and plays on, and a reload goes back to the last save.
+- **The dice are only tested** to be even, and to differ from urn to urn.
+- **A proof says nothing about code that crashes.** It's proved that the rules for a move, for
+  counting runs and repeats, and for judging a guess never do. That isn't proved for the percentages,
+  the bets, the giveaways or the making of the mirror's rows.
 
 **Run lengths and repeat counts match the balls that were shown.** No count is stored.
 
-- Proved, for any row: its runs cover it exactly, each is one color, and none could be longer. Their
-  lengths, the counts of repeats and switches, and the longest run are right.
-- Only tested: that the page counts the same balls that it draws, and puts each link and length on
-  the right ball. Tests read the balls back from the stage, the chart, the review and the mirror,
-  and count them again.
+- Proved: for any row of balls, the runs, their lengths, the longest run, and the counts of repeats
+  and switches are right.
 
 **A sensible guess that was unlucky is told apart from a guess against the evidence.**
 
-- Proved: a guess is judged sensible exactly when the balls that came out before it make it at least
-  three quarters as likely as every other habit. The true habit never affects that, and the best
-  guess is never blamed. The chances that are weighed are those of the rule that picks each next
-  ball, given an even die. A guess or a purchase is ignored unless the saved game is the one that its tab holds.
-- Only tested: that the reveal, the review's totals, its table, its replays and the shelf of small
-  urns give the sensible look to just the sensible guesses. So are the percentages, the chart, the
-  wording and the totals themselves, and that the session passes on the game that its tab showed.
+- Proved: a guess is sensible exactly when the balls that were out make it at least three quarters
+  as likely as each other habit, by the odds that the urns really use. The true habit never affects
+  that, and the best guess is never blamed.
+- Only tested: the percentages, the chart and Review's totals.
 
 **An urn's habit is fixed before its first draw.**
 
-- Proved: each new urn's seed comes from the browser's random bytes. That seed's dice alone pick its
-  habit, and that same habit makes all 40 of its balls, by the stated odds, before any is shown.
-- Proved: no draw, purchase or guess changes the habit or the balls, which come out in order, one at
-  a time. Only a guess opens the urn, which then has that habit and shows just the balls that came
-  out. No move rewrites a round, except that a pour adds the open urn's other balls to it. Start over
-  waits for a yes in a dialog.
+- Proved: dice that are seeded by the browser's randomness pick each new urn's habit. That habit
+  makes all 40 balls, by the stated odds, before any is shown.
+- Proved: no move changes the habit or the balls, and draws bring them out in order. Only a guess
+  opens the urn, which then shows that habit and the balls that came out.
+- Proved: no move changes an opened urn, except that a pour adds its other balls. Start over waits
+  for a yes in a dialog.
 - Refused by the compiler: a save anywhere but in session.stet's `make_move`, `change_rows` and
   `start_over`.
-- Only tested: that the dice are even and differ from seed to seed, that no seed is passed over, and
-  that `make_move` saves just the proved move. So is that the urn is saved before its first ball,
-  and that a reload, a second tab or a killed browser keeps it.
-- A saved urn's habit and balls are taken on trust. If the browser can't save, the page says so and
-  plays on, and a reload goes back to the last save.
+- Only tested: that the urn is saved before its first ball, and that the page never passes over one
+  urn for another.
 
 **The page doesn't give a sealed habit away.**
 
-- Proved: the balls on the table, the points, the urn's number and the moves that are allowed don't
-  depend on the habit or on the balls still inside, and there's no reveal while the urn is sealed.
-- Refused by the compiler, through package.stet: a view that opens an urn or looks inside it, draws,
-  guesses or pours on a copy, reads the browser's storage or calls one of the JSON encoders that are
-  listed there.
-- Only tested: any other leak, such as through a method that's added later. Tests compare urns that
-  differ only in what's sealed. They compare all of the stage's markup for generated urns, and all
-  of each screen's for three urns that are waiting for a guess.
+- Proved: nothing that's still sealed affects the balls on the table, the points, the urn's number or
+  the moves that are allowed. There's no reveal while the urn is sealed.
+- Refused by the compiler: a view that opens an urn, looks inside it, draws, guesses or pours on a
+  copy, reads the browser's storage or calls a JSON encoder that package.stet lists.
+- Only tested: that there's no other leak. Tests compare the screens for urns that differ only in
+  what's sealed.
 - The habit is in the browser's storage, so someone who opens the developer tools can peek.
+
+**The points add up.**
+
+- Proved: you have 30 points, plus 100 for each right guess, less what you paid for balls, and never
+  fewer than zero.
+- Proved: once the balls are out, the rules allow any guess. They allow a purchase too, if you have
+  5 points and the urn has 5 balls left.
+
+**The poured balls are the ones that buying would have brought out, in the same order, and pouring
+never costs or earns a point.**
+
+- Proved: after a guess and a pour, the urn shows just the 40 balls that were sealed in, in the order
+  that buying brings them out. A pour changes no points, no verdict and no other urn.
+- Proved: a guess leaves something to pour exactly when fewer than 40 balls are out. There's nothing
+  once the urn has been poured, or while another is sealed.
+- Only tested: which balls the chart calls bought, that Review's totals and the mirror leave the
+  poured ones out, and that older saved games open.
+- Rolling the site back to the page from before pouring erases every pour at the next move. The
+  points and the guesses are kept.
+
+**A tab that has fallen behind makes no guess, purchase or pour, and changes no row.**
+
+- Proved: such a press is ignored if the saved game or rows differ from the tab's own copy.
+- Only tested: that this copy is what the tab was showing.
+- Next urn isn't ignored, so it can leave behind an urn that another tab could still have poured.
 
 **A bet depends only on the balls before it in that row.**
 
-- Proved: each bet is on whatever followed the last two steps more often among the balls before it,
-  and otherwise on a switch. Of two rows that start alike and then differ, the page calls that ball
-  rightly in just one, whatever comes later. Taking a ball back leaves just the balls before it.
-- Only tested: that the page gives the bets the row that it shows.
+- Proved: the page bets on whatever has followed the last two steps more often so far, and otherwise
+  on a switch. No bet looks at the ball that it's on, or at a later one. A ball that's taken back
+  leaves no trace.
 
 **Every count, mark and giveaway matches the row shown, and a finished row never changes.** Only a
 row's balls are stored.
@@ -92,46 +115,25 @@ row's balls are stored.
 - Proved: a ball is marked exactly when the bet on it was right, the right bets are the marked
   balls, and each giveaway is found exactly when its number is past the limit.
 - Proved: a press adds just its ball, and the hundredth finishes the row. Then no ball is added or
-  taken back until another row is begun. No press changes, moves or drops a finished row, and a
-  press is ignored unless the saved rows are the ones that its tab holds.
-- Only tested: the rings, numbers and words that the result and the list show, that a row in
-  progress shows nothing to steer by, the keys, and the 8%. So is that `change_rows` saves just the
-  proved press, and that a reload or a killed browser keeps it.
+  taken back until another row is begun. No press changes, moves or drops a finished row.
+- Only tested: that a row in progress shows nothing to steer by, and that a real coin shows a
+  giveaway about 8% of the time.
 
 **Making rows never changes your points, your guesses or the sealed urn.**
 
-- The rows are saved under a key of their own, and their rules are never given the game.
-- Only tested: that a press leaves the saved game as it was, byte for byte, even after a move that
-  its tab hasn't heard of. The prover can't say which key a save goes to.
+- This is only tested. The rows are saved apart from the game, and their rules never see it.
 
-**The poured balls are the ones that buying would have brought out, in the same order, and pouring
-never costs or earns a point.**
+**The mirror sets your idea of fair beside a truly fair row.**
 
-- Proved: a guess followed by a pour shows just the 40 balls that were sealed in, in the order that
-  buying brings them out. A pour adds those balls to the last round, and changes no points, no
-  verdict and no other round.
-- Proved: after a guess, there's something to pour exactly when fewer than 40 balls are out. There's
-  nothing once the urn has been poured, or while another is sealed. A pour is ignored unless the
-  saved game is the one that its tab holds.
-- Only tested: the button and the key, that every screen draws the poured balls, which balls the chart
-  calls bought, and that Review's totals and the mirror leave the poured ones out. So is that a
-  reload or a killed browser keeps a pour, and that older saved games open.
-- A tab that's still running the page from before pouring forgets every pour when it next saves, as
-  it does whenever a ball is drawn. The points and the guesses are kept.
-
-It's also proved that the points add up and never go below zero, and that once the balls are out, a
-guess is always taken, and so is a purchase if there are 5 points and 5 balls left. The mirror's
-fair row is proved to be a coin toss for each of its seed's first 100 rolls, whatever you did.
-Hiding which row is which is only tested, and so are the mirror's rates and sentences.
-
-- With finished rows, it's proved that the other row has the average repeats of the latest three, or
-  of all if there are fewer, with halves rounded up. A lean is found exactly when their total is
-  outside a coin's usual range.
-- With none, that row is proved to have exactly as many repeats as were worked out from your
-  guesses, and that working is only tested. It's proved that the mirror finds that you expect too
-  few streaks, or too many, only if the review faults a guess that erred that way. That it ever
-  finds so is only tested.
-- That the page shows the lean from your rows, once you have any, is only tested.
+- Proved: the fair row is the dice's first 100 coin tosses, whatever you did.
+- Proved, once you have a finished row: the other row has the average repeats of your latest three,
+  or of all if there are fewer, with halves rounded up. You're found to expect too few streaks, or
+  too many, exactly when their total is below or above a coin's usual range.
+- Proved, until then: the other row has as many repeats as were worked out from your guesses. You're
+  found to expect too few streaks, or too many, only if Review faults a guess that erred that way.
+- Only tested: working out that number from your guesses, and that guesses ever lead to such a
+  finding. So are the rates that are shown, that your rows take over from your guesses in the text,
+  and that the two rows are unnamed until you pick and named rightly afterward.
 
 ## Choices that the owner has settled
 
