@@ -44,3 +44,54 @@ In a copy, these slips were made together, and `stet prove` still proved all 115
 is recorded as Fair, a purchase buys nothing, counting a finished row's right bets panics, and the
 die has only two faces. README.md already called the last one only tested, and now says so of the
 others too.
+
+## 2027-01-08, a second look, at c816f32
+
+**Two bugs found,** in the built page in Chromium. Phones and slow processors were only emulated.
+G is gold and B is blue.
+
+### Bug 1. After a killed browser, an early click anywhere loses the latest urns for good
+
+- **Input.** In a new profile, play four urns by F, R and N, without pausing. Let urn 5's ten balls
+  come out, wait two seconds, and kill the browser with SIGKILL. Start it again with the processor
+  slowed four times (DevTools' `Emulation.setCPUThrottlingRate`), and open the page. As soon as it
+  appears, click its empty margin once.
+- **Right answer.** Urn 5, with four poured urns in the game and the same points. The ticket says
+  that "a poured urn stays poured after a reload or a killed browser", and README.md that a save
+  outlasts one. The click wasn't a move, or even on a control.
+- **What it did.** It opened on urn 2 and stayed there. Three urns, their pours and their points were
+  gone, so that 230 points became 130 in one run. Nothing said so, and another restart didn't bring
+  them back.
+- **How often.** In all 7 tries, 5 by mouse and 2 by touch, with the press 0.2 to 0.35 s after the page
+  appeared. With no press, all 4 tries showed urn 2 for 0.3 to 0.4 s, and then urn 5. At full speed
+  urn 2 showed for about 0.1 s, and none of 6 tries lost anything. So it takes a slow or busy device.
+
+### Bug 2. The mirror's map still hides urns, and the counts that stand for them
+
+- **Input, at 1280 × 900.** Buy urn 1 up to GGGBBGGGBB GBBGGBBBGG, which has 11 repeats, and call it
+  fair. Call nine more fair after ten balls with 5 repeats, such as GGGBBGGBBG. Open Mirror, and pick
+  a row.
+- **Right answer.** Six dots and "+4". README.md says that the map has dots for the latest five urns
+  with the same guess and rate, "and a count for the rest".
+- **What it did.** It showed six dots and no count, beside "the 10 urns you called fair". The "+4" is in
+  the markup, but urn 1's dot covers it.
+- **Input, at 390 × 844.** Among ten urns, call just two streaky: a fair one after GGGGGBBBBG GGGBBBBGGG,
+  and then a streaky one after GGGGGBBBBG GGGBBBBGGG GBBBB. Open Mirror, and pick a row.
+- **Right answer.** Two dots in the streaky lane, one green and one red, since "each dot is an urn".
+- **What it did.** It showed one green dot, with no count and not one red pixel. So the only urn called
+  streaky seems to have been fair.
+- **How often.** At that width, with the favorite backed after 10 to 25 balls, a dot was wholly covered
+  in none of 10 games of ten urns, in 4 of 10 games of twenty, and in 7 of 10 games of fifty.
+
+### What else was tried, and held
+
+- **Against a separate model.** Review's summary, and its table of 110 urns on every page, sorted by
+  each column. The mirror's rate and row from guesses, for eight kinds of player.
+- **The dice.** 3,000 urns from the built page all differed, and had the stated habits and odds.
+- **Keys and taps.** Enter held on Gold, Take back, See 5 more and Start over. Keys behind a dialog,
+  Caps Lock, quick taps while making a row, and double taps in the mirror and on Start over.
+- **Saves.** Kills in a row, a reload or a second tab while a killed game comes back, a clock set back
+  a year, Back to a cached page, storage blocked by the browser, and Start over while other tabs have
+  dialogs open.
+- **Widths from 320 to 1,392 px,** with three sizes of the browser's font. At worst, the tabs, Review's
+  table or the page scroll a little sideways.
