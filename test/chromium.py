@@ -66,11 +66,11 @@ class Browser:
         assert "exceptionDetails" not in answer, (code, answer["result"])
         return answer["result"].get("value")
 
-    def wait_for(self, condition):
+    def wait_for(self, condition, pause=0.05):
         deadline = time.monotonic() + 30
         while not self.run(f"Boolean({condition})"):
             assert time.monotonic() < deadline, f"never true: {condition}"
-            time.sleep(0.05)
+            time.sleep(pause)
 
     def visit(self, path):
         self.send("Page.navigate", url=self.url + path)
@@ -85,6 +85,15 @@ class Browser:
 
     def click(self, label):
         self.run(f"{self.find_button(label)}.click()")
+
+    def click_at(self, x, y):
+        """Unlike `click`, this and `press` are taken for a person's own."""
+        for kind in ["mousePressed", "mouseReleased"]:
+            self.send("Input.dispatchMouseEvent", type=kind, x=x, y=y, button="left", clickCount=1)
+
+    def press(self, key):
+        for kind in ["keyDown", "keyUp"]:
+            self.send("Input.dispatchKeyEvent", type=kind, key=key)
 
 
 @contextlib.contextmanager
