@@ -62,7 +62,7 @@ class Browser:
         return json.loads(text)
 
     def run(self, code):
-        answer = self.send("Runtime.evaluate", expression=code, returnByValue=True)
+        answer = self.send("Runtime.evaluate", expression=code, returnByValue=True, awaitPromise=True)
         assert "exceptionDetails" not in answer, (code, answer["result"])
         return answer["result"].get("value")
 
