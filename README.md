@@ -68,6 +68,19 @@ site/src/app.stet and session.stet. Every proof below has these limits:
 - Only tested: that the urn is saved before its first ball, and that the page never passes over one
   urn for another.
 
+**Nothing that you press while the page is opening costs you a saved urn, point or row.** After a
+crash, the newest saves take a moment to come back. Until they have, the page says that it's opening,
+shows no game and ignores every move.
+
+- Proved: nothing is saved without first asking whether the page has opened, and hearing yes.
+- Only tested, in Chromium: that it opens only once the newest saves are back. Stet has no call that
+  says so, and the page relies on the order of its storage calls.
+- A move in the last instant before a kill can still be lost, since its copy has yet to reach the
+  disk. That takes some hundredths of a second, or longer on a busy device. The tests allow two
+  seconds.
+- That copy is in IndexedDB. In a browser that refuses IndexedDB, a kill can lose about a minute of
+  play. In one that never answers, the page goes on waiting.
+
 **The page doesn't give a sealed habit away.**
 
 - Proved: nothing that's still sealed affects the balls on the table, the points, the urn's number or

@@ -26,6 +26,9 @@ claim before session.start_over() { dialog.confirm returned true }
 // the saved rows by a press, which keeps those that are finished.
 claim never uses Storage.set except [session.make_move, session.change_rows, session.start_over]
 
+// A save while the page is opening could take the place of a newer one that a crash has hidden.
+claim before Storage.set(_, _, _) { session.may_save() returned true }
+
 table Screen | title: Str {
   play       | "Play"
   review     | "Review"
@@ -73,7 +76,7 @@ action ask_to_start_over() {
 }
 
 task await_mirror {
-  run while session.current.rounds.size < intuition.urns_needed
+  run while session.has_opened and session.current.rounds.size < intuition.urns_needed
 
   @is_mirror_news = true
 }
@@ -104,12 +107,15 @@ view Page() {
         view label(item) { {item.title} }
       </tabs.Tabs>
       if not session.is_unreadable {
-        <p class="purse"><strong>{game.points.with_commas()}</strong>" points"</p>
+        <p class="purse">
+          if session.has_opened { <strong>{game.points.with_commas()}</strong>" points" }
+        </p>
       }
     </header>
     <main>
       <tabs.Panel id="screens">
         match @screen {
+          _ if not session.has_opened => <p class="muted" role="status">"Opening your game…"</p>
           _ if session.is_unreadable => <Unreadable what="game"/>
           :play => <Play game={game} on.look_in_mirror={@screen = :mirror}/>
           :review => <Review

@@ -25,9 +25,26 @@ live saved_rows = storage.slot(rows_key, Rows(), area: :unsent)
 pub live rows = @saved_rows.value
 pub live has_unreadable_rows = @saved_rows.is_unreadable and not @saved_rows.has_failed
 
+// After a crash the slots begin with older values, and Stet puts the newest back a moment later. It
+// gives that up for a key that's saved after any press, even a click on nothing. So until then the
+// page saves nothing, and shows no game.
+pub var has_opened = false
+
+task open {
+  // Stet has no call that waits for this. But a call for a file, even one that isn't there, takes
+  // its turn behind it. test/opening.py fails if that ever stops being so.
+  _ = await Storage.get_file("none")
+  @saved.read_again()
+  @saved_rows.read_again()
+  @has_opened = true
+}
+
+pub fn may_save() -> Bool { @has_opened }
+
 type Move = bring_urn(seed: u64) | draw | buy_handful | guess(Habit) | pour_rest
 
 fn make_move(move: Move) {
+  if not may_save() { return }
   seen = @current
 
   // A move on the stand-in for an unreadable game would be saved over that game.
@@ -69,6 +86,7 @@ fn new_seed() -> u64 { Random.bytes(8).load_le64(0) }
 pub type Press = add(Color) | take_back | begin_another
 
 pub fn change_rows(press: Press) {
+  if not may_save() { return }
   seen = @rows
 
   @saved_rows.read_again()
@@ -102,6 +120,7 @@ fn apply_press(press: Press, edit newest: Rows, seen: Rows) {
 // The new game has its urn already, since a slot won't replace unreadable text with its default.
 // For the same reason, the rows' text is removed first.
 pub fn start_over() {
+  if not may_save() { return }
   var fresh = Game()
   fresh.bring_urn(new_seed())
   @saved.set(fresh)
@@ -110,14 +129,16 @@ pub fn start_over() {
   @saved_rows.set(Rows())
 }
 
+live can_play = @has_opened and not @is_unreadable
+
 task bring_first_urn {
-  run while @current.urn is none and @current.rounds.is_empty() and not @is_unreadable
+  run while @can_play and @current.urn is none and @current.rounds.is_empty()
 
   bring_urn()
 }
 
 task pour {
-  run while @current.is_pouring() and not @is_unreadable
+  run while @can_play and @current.is_pouring()
 
   loop {
     await sleep(time_between_balls)
