@@ -1,7 +1,8 @@
 // Wherever a poured urn is shown, it's clear which balls were out at the guess.
-import test_tabs { BrowserTab, css, wait }
+import test_tabs { BoundingBox, BrowserTab, css, wait }
 
-import ./helpers { open_after, open_urn, played }
+import ./helpers { open_after, open_urn, played, poured }
+import ./rules/habit { Habit }
 
 with test_tabs
 
@@ -53,4 +54,75 @@ test "an urn that was bought to its end has nothing marked as poured" {
   expect tab.texts(css(".plot text:not(.level)")) == ["bought"]
   tab.click("Review")
   expect tab.count(css("tbody .ball")) == 40 and tab.count(css(".tray, .pour-note")) == 0
+}
+
+const guess_points = [10, 15, 20, 25, 30, 35]
+
+// The widths of phones upright and on their sides, of a tablet and of a desktop.
+const widths = [320, 390, 720, 844, 1024, 1280]
+
+// This urn is a toss-up after 15 balls, so that every kind of explanation comes up.
+const wavering = "GGGBBBGGGB" + "BGGBBGBGBG" + "BGBGBGBGGB" + "GBBBBBBBBB"
+
+test "a pour adds the number of balls at the guess to any verdict, and changes nothing else" {
+  (seen, guess) = (guess_points[each(0..6)], each(Habit.streaky, Habit.fair, Habit.choppy))
+  unpoured = open_after([played(wavering[..seen], :fair, guess)]).texts(css(".verdict p"))[0]
+  after = open_after([poured(wavering, seen, :fair, guess)]).texts(css(".verdict p"))[0]
+  expect after.lower_ascii() == "at your guess, after {seen} balls, {unpoured.lower_ascii()}"
+}
+
+fn middle_of(box: BoundingBox) -> BoundingBox {
+  BoundingBox { x: box.x + box.width / 2.0, y: box.y + box.height / 2.0, width: 0.1, height: 0.1 }
+}
+
+fn spans(outer: BoundingBox, inner: BoundingBox) -> Bool {
+  outer.x <= inner.x and inner.x + inner.width <= outer.x + outer.width + 0.5
+}
+
+fn expect_clear_labels(tab: BrowserTab, panel: Str, seen: Int) {
+  (plot, label) = (tab.bounding_box(css(".chart")), tab.bounding_box(css(".guess-label")))
+  expect (middle_of(label).x - plot.x - plot.width * F64(seen) / 40.0).abs() < 1.0
+
+  words = tab.bounding_boxes(css(".plot text"))
+  others = tab.bounding_boxes(css(".odds, .plot circle, .evidence .strip, .evidence input"))
+  frame = tab.bounding_box(css(panel))
+  expect words.all(word => spans(frame, word) and words.count(other => other.overlaps(word)) == 1)
+  expect not others.any(other => other.overlaps(label))
+}
+
+test "wherever I guessed, at any width, the chart's labels are clear of each other" {
+  set_time_limit(120s)
+  seen = guess_points[each(0..6)]
+  tab = open_after([poured(turncoat, seen, :streaky, :streaky)])
+  for panel in [".play > .panel:not(.stage)", "dialog .panel"] {
+    if panel == "dialog .panel" {
+      for label in ["Review", "Replay urn 1"] { tab.click(label) }
+    }
+
+    for width in widths {
+      tab.resize(width, 900)
+      expect_clear_labels(tab, panel, seen)
+    }
+  }
+}
+
+test "wherever I guessed, at any width, the table marks just the poured balls, large enough to read" {
+  set_time_limit(120s)
+  tab = open_after(guess_points.map(seen => poured(turncoat, seen, :streaky, :streaky)))
+  tab.click("Review")
+  tab.resize(widths[each(0..6)], 900)
+  for i, seen in guess_points {
+    row = "tbody tr:nth-last-child({i + 1})"
+    expect tab.texts(css("{row} .pour-note"))
+      == ["You guessed after {seen} balls, and poured the other {40 - seen}."]
+
+    trays = tab.bounding_boxes(css("{row} .tray"))
+    balls = tab.bounding_boxes(css("{row} .ball"))
+    expect balls.map(ball => trays.any(tray => tray.overlaps(middle_of(ball))))
+      == List.filled_by(40, index => index >= seen)
+
+    cell = tab.bounding_box(css("{row} td:nth-child(2)"))
+    expect balls.all(ball => ball.width >= 15.0 and spans(cell, ball))
+    expect tab.bounding_boxes(css("{row} .run-length")).all(number => number.height >= 11.0)
+  }
 }
