@@ -105,8 +105,8 @@ never costs or earns a point.**
   that buying brings them out. A pour changes no points, no verdict and no other urn.
 - Proved: a guess leaves something to pour exactly when fewer than 40 balls are out. There's nothing
   once the urn has been poured, or while another is sealed.
-- Only tested: which balls the chart calls bought, that Review's totals and the mirror leave the
-  poured ones out, and that older saved games open.
+- Only tested: which balls are shown as bought or poured, that Review's totals and the mirror leave
+  the poured ones out, and that older saved games open.
 - Rolling the site back to the page from before pouring erases every pour at the next move. The
   points and the guesses are kept.
 
@@ -165,11 +165,13 @@ row's balls are stored.
   are none, it's halfway between your choppy and streaky guesses, with 0% or 100% for one that you
   never made. After only ten urns it's a rough estimate. The fair row is never picked for effect.
 - **A guess is judged on the balls that were out when you made it.** Pouring changes neither its
-  verdict nor the odds that the verdict quotes, Review's totals or the mirror. The chart marks where
-  the poured balls begin.
+  verdict nor the odds that the verdict quotes, Review's totals or the mirror. So a poured urn's
+  verdict says how many balls were out, and its chart labels that place "your guess". In Review's
+  table the poured balls stand on trays, above a line that says when you guessed.
 - **On a phone or a small tablet,** more than ten balls under the chart stand ten to a shelf. A ring
   marks the chart's ball, and a tap picks another. Where the reveal is narrow, its two buttons go
-  above the heading, clear of where the guesses were.
+  above the heading, clear of where the guesses were. Review's table has ten balls to a shelf in any
+  window that's under 1,168 px wide.
 - **An urn that was opened before pouring existed** has nothing to pour, since its other balls
   weren't kept. One that was still sealed can be poured after your guess.
 - **A tab that has fallen behind** another, as a frozen one can, ignores its next guess, purchase or

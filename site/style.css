@@ -20,6 +20,7 @@
 
   --gold: #f5bd45;
   --blue: #2f72dc;
+  --tray: #363d52;
   --sensible: #7fc4e8;
   --against: #f0a860;
 }

@@ -3,6 +3,7 @@ import test_tabs { BoundingBox, BrowserTab, css, wait }
 
 import ./helpers { open_after, open_urn, played, poured }
 import ./rules/habit { Habit }
+import ./wording { explanation }
 
 with test_tabs
 
@@ -66,8 +67,8 @@ const wavering = "GGGBBBGGGB" + "BGGBBGBGBG" + "BGBGBGBGGB" + "GBBBBBBBBB"
 
 test "a pour adds the number of balls at the guess to any verdict, and changes nothing else" {
   (seen, guess) = (guess_points[each(0..6)], each(Habit.streaky, Habit.fair, Habit.choppy))
-  unpoured = open_after([played(wavering[..seen], :fair, guess)]).texts(css(".verdict p"))[0]
-  after = open_after([poured(wavering, seen, :fair, guess)]).texts(css(".verdict p"))[0]
+  unpoured = explanation(played(wavering[..seen], :fair, guess))
+  after = explanation(poured(wavering, seen, :fair, guess))
   expect after.lower_ascii() == "at your guess, after {seen} balls, {unpoured.lower_ascii()}"
 }
 

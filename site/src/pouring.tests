@@ -62,11 +62,11 @@ test "a poured urn shows all 40 balls on Play, in the table and in its replay" {
 
 test "the chart calls just the bought balls bought, and marks where the poured ones begin" {
   tab = open_after([poured(fair_urn, 35, :fair, :fair)])
-  expect chart_labels(tab) == ["bought", "poured"]
+  expect chart_labels(tab) == ["bought", "your guess", "poured"]
   expect tab.count(css(".bought[x='25.0%'][width='62.5%'], .guessed[x1='87.5%']")) == 2
 
   free = open_after([poured(fair_urn, 10, :fair, :fair)])
-  expect chart_labels(free) == ["poured"] and free.count(css(".bought")) == 0
+  expect chart_labels(free) == ["your guess", "poured"] and free.count(css(".bought")) == 0
   expect chart_labels(open_after([played(fair_urn, :fair, :fair)])) == ["bought"]
 }
 
@@ -87,7 +87,9 @@ test "poured balls change no verdict, no total and nothing in the mirror" {
     reading.append(tab.texts(css(".guess-map")))
     reading.push(tab.attribute(css(".guess-map circle:first-of-type"), "cx") else "")
     expect reading.size == 30
-    readings.add(reading)
+    readings.add(
+      reading.map(text => text.replace("At your guess, after 10 balls, ", "").lower_ascii())
+    )
     tab.close()
   }
 
@@ -108,8 +110,10 @@ test "pouring brings out the rest at once, for free, and the counts go on to bal
   expect tab.is_visible("In 40 balls, a fair urn makes a run of 8 or longer 13% of the time.")
   expect tab.texts(css(".stage .run-length[y='25']")) == ["5", "2"]
   expect tab.texts(css(".stage .run-length[x='75'][y='75']")) == ["4"]
-  expect chart_labels(tab) == ["poured"]
-  expect tab.is_visible("You backed the favorite, streaky at 57%. Well read.")
+  expect chart_labels(tab) == ["your guess", "poured"]
+  expect tab.is_visible(
+    "At your guess, after 10 balls, you backed the favorite, streaky at 57%. Well read."
+  )
   expect tab.texts(css(".key-hints > span")) == ["N next urn"]
   expect tab.has_text(css(".stage [role=status]"), "7 blue, 1 gold, 8 blue")
 

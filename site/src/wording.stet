@@ -28,8 +28,13 @@ pub fn payout(round: Round) -> Text {
   "{signed(round.points())} points ({round.winnings()} won, {round.spent()} spent)"
 }
 
-// Why the guess got its verdict.
-pub fn explanation(round: Round) -> Text { "{standing(round)} {outcome(round)}" }
+// Why the guess got its verdict. Poured balls may tell another story, so then it says which
+// counted.
+pub fn explanation(round: Round) -> Text {
+  reason = "{standing(round)} {outcome(round)}"
+  if round.poured.is_empty() { return reason }
+  "At your guess, after {round.balls.size} balls, {reason[..1].lower_ascii()}{reason[1..]}"
+}
 
 fn standing(round: Round) -> Text {
   favorite = evidence.favorite(round.balls)

@@ -6,6 +6,7 @@
 .key strong { display: inline-block; min-width: 2.7em }
 
 .chart { display: grid; flex: 1; grid-template-rows: minmax(11rem, 1fr) auto; gap: 0.4rem; margin: 1rem 0 0 var(--axis); cursor: ew-resize; user-select: none; touch-action: pan-y }
+.has-poured .chart { row-gap: 1.75rem }
 svg { overflow: visible }
 .plot { width: 100%; height: 100% }
 
@@ -13,7 +14,8 @@ line { stroke: var(--border) }
 .cursor { stroke: var(--muted-foreground); stroke-dasharray: 2 4 }
 .bought { fill: white; opacity: 0.04 }
 text { fill: var(--muted-foreground); font-size: 12px }
-.guessed { stroke: var(--muted-foreground) }
+.guessed { stroke: var(--foreground) }
+.guess-label { fill: var(--foreground); text-anchor: middle }
 .poured { text-anchor: middle }
 .level { text-anchor: end; dominant-baseline: central }
 

@@ -55,7 +55,7 @@ pub view EvidenceChart(round: Round) {
     @chosen = min(shelf * shelf_size + column + 1, @count)
   }
 
-  <figure class="evidence" class.long={@count > shelf_size}>
+  <figure class="evidence" class.long={@count > shelf_size} class.has-poured={not round.poured.is_empty()}>
     <Odds row={@row[..@number]}/>
     // The chart appears under the pointer that has just guessed. So it ignores hovering, and the
     // second half of a double click, and opens on the last ball.
@@ -142,6 +142,8 @@ view Backdrop(guessed_after: Int, count: Int) {
   }
   if count > guessed_after {
     <line class="guessed" x1="{guess_edge}%" x2="{guess_edge}%" y2="100%"/>
+    // This goes below the line, where no other label can be in its way.
+    <text class="guess-label" x="{guess_edge}%" y="100%" dy="19">"your guess"</text>
     // It's centered, since a single handful leaves "bought" no room on a phone.
     <text class="poured" x="{(guess_edge + 100.0) / 2.0}%" y="-5">"poured"</text>
   }

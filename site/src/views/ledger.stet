@@ -5,12 +5,14 @@ import extra/data_table
 import widgets/dialog
 
 import ../rules/round { Round }
-import ../rules/terms
 import ../wording
 import ./rack { Strip }
 import ./revelation { Reveal }
 
 pub const rows_on_first_page = data_table.Query {}.page_size
+
+// Below this width, 20 balls to a shelf would be too small to read.
+const narrow = "(width < 73rem)"
 
 pub data Entry { number: Int, guess: Text, habit: Text, verdict: Text, points: Int }
 pub Entry is fields.Fields
@@ -27,6 +29,7 @@ fn Entry.new(number: Int, round: Round) -> Entry {
 
 pub view Ledger(rounds: List<Round>) {
   var replayed: Int? = none
+  var is_narrow = Window.matches_media(narrow)
   live entries = List.filled_by(rounds.size, i => Entry(i + 1, rounds[i]))
   live columns = [
     data_table.column("number", "Urn"),
@@ -39,6 +42,13 @@ pub view Ledger(rounds: List<Round>) {
   live table =
     data_table.table(@entries, entry => "{entry.number}", @columns, default_sort: "-number")
 
+  task follow_width {
+    loop {
+      await Window.wait_for(["resize"])
+      @is_narrow = Window.matches_media(narrow)
+    }
+  }
+
   <data_table.Table table={@table} label="Your urns" class="ledger">
     view cell(entry, field) {
       round = rounds.get(entry.number - 1) else return
@@ -50,9 +60,7 @@ pub view Ledger(rounds: List<Round>) {
         >
           <Icon name={icons.chart_line}/>"Urn {entry.number}"
         </button>
-        "balls" => <div class="seen">
-          <Strip row={round.shown()} columns={terms.most_balls / 2}/>
-        </div>
+        "balls" => <Balls round={round} columns={if @is_narrow { 10 } else { 20 }}/>
         "guess" => <span class="habit {round.guess.name}">{entry.guess}</span>
         "habit" => <span class="habit {round.habit.name}">{entry.habit}</span>
         "verdict" => <span class="verdict" class.sensible={round.verdict().is_sensible}>
@@ -70,4 +78,17 @@ pub view Ledger(rounds: List<Round>) {
       </div>
     </dialog.Dialog>
   }
+}
+
+view Balls(round: Round, columns: Int) {
+  <div class="seen">
+    <Strip row={round.shown()} columns={columns} poured={round.poured.size}/>
+    if not round.poured.is_empty() {
+      <p class="pour-note muted">
+        "You guessed after {round.balls.size} balls, and "
+        <span>"poured"</span>
+        " the other {round.poured.size}."
+      </p>
+    }
+  </div>
 }

@@ -2,6 +2,7 @@
 .strip { display: block; width: 100% }
 
 .socket { fill: var(--border) }
+.tray { fill: var(--tray); stroke: var(--muted-foreground); stroke-width: 2 }
 
 .ball.gold { fill: url(#gold-ball) }
 .ball.blue { fill: url(#blue-ball) }

@@ -37,14 +37,15 @@ pub view Rack(row: [Color], columns: Int, sockets: Int = 0) {
 }
 
 // A rack as a picture of its own, which fills the width that it's given. `ringed` says which
-// balls get a ring.
-pub view Strip(row: [Color], columns: Int, ringed: [Bool] = []) {
+// balls get a ring, and the last `poured` of them stand on trays.
+pub view Strip(row: [Color], columns: Int, ringed: [Bool] = [], poured: Int = 0) {
   <svg
     class="strip"
     viewBox="0 0 {columns * cell} {row.size.ceil_div(columns) * cell}"
     role="img"
     aria-label={describe(row)}
   >
+    if poured > 0 { <Trays start={row.size - poured} end={row.size} columns={columns}/> }
     <Rack row={row} columns={columns}/>
     for i, has_ring in ringed key i {
       (x, y) = place(i, columns)
@@ -69,6 +70,16 @@ pub view BareStrip(row: [Color], columns: Int, sockets: Int) {
       <circle class="ball {color.name}" cx={x} cy={y} r="18"/>
     }
   </svg>
+}
+
+// A tray on each shelf, under the balls from `start` up to the one before `end`.
+view Trays(start: Int, end: Int, columns: Int) {
+  for shelf in start / columns..end.ceil_div(columns) {
+    first = max(start, shelf * columns)
+    width = (min(end, (shelf + 1) * columns) - first) * cell
+    (x, y) = place(first, columns)
+    <rect class="tray" x={x - cell / 2 + 1} y={y - 23} width={width - 2} height="46" rx="10"/>
+  }
 }
 
 view Sockets(count: Int, columns: Int) {
