@@ -1,0 +1,71 @@
+// Every urn can be counted on the mirror's map. These tests go by where things land on the screen.
+import test_tabs { BoundingBox, BrowserTab, css }
+
+import ./helpers { open_after, played }
+import ./rules/habit { Habit }
+import ./rules/round { Round }
+
+with test_tabs
+
+fn open_map(rounds: List<Round>) -> BrowserTab {
+  tab = open_after(rounds)
+  for label in ["Mirror", "A is the fair one"] { tab.click(label) }
+  tab
+}
+
+fn boxes(tab: BrowserTab, selector: Str) -> List<BoundingBox> {
+  target = css(".guess-map {selector}")
+  if tab.count(target) == 0 { [] } else { tab.bounding_boxes(target) }
+}
+
+// How many urns someone could count in each lane. A dot or a count is left out if it touches
+// another or a label, or if it isn't wholly in its lane and on the panel.
+fn count_by_eye(tab: BrowserTab) -> List<Int> {
+  (dots, counts) = (boxes(tab, "circle"), boxes(tab, ".more"))
+  numbers = tab.texts(css(".more")).map(text => text.to_int() else panic("a count is a number"))
+  everything = dots + boxes(tab, "text")
+  panel = tab.bounding_box(css(".guess-map"))
+
+  boxes(tab, "rect").map(lane => {
+    area = BoundingBox { ..lane, x: panel.x, width: panel.width }
+    var total = dots.count(dot => dot.width >= 10.0 and is_clear(dot, area, everything))
+    for i, count in counts {
+      if count.height >= 10.0 and is_clear(count, area, everything) { total += numbers[i] }
+    }
+
+    total
+  })
+}
+
+fn is_clear(box: BoundingBox, area: BoundingBox, everything: [BoundingBox]) -> Bool {
+  area.x <= box.x
+    and box.x + box.width <= area.x + area.width
+    and area.y <= box.y
+    and box.y + box.height <= area.y + area.height
+    and everything.count(other => other.overlaps(box)) == 1
+}
+
+test "an urn at 58% doesn't hide the count of those at 56%" {
+  set_time_limit(120s)
+  tab = open_map(
+    [played("GGGBBGGGBBGBBGGBBBGG", :fair, :fair)]
+      + List.filled(9, played("GGGBBGGBBG", :fair, :fair))
+  )
+  for width in [1280, 320] {
+    tab.resize(width, 900)
+    expect count_by_eye(tab) == [0, 10, 0]
+  }
+}
+
+test "two urns at 79% are two dots on a phone, each in its own color" {
+  set_time_limit(120s)
+  tab = open_map(
+    [
+      played("GGGGGBBBBGGGGBBBBGGG", :fair, :streaky),
+      played("GGGGGBBBBGGGGBBBBGGGGBBBB", :streaky, :streaky),
+    ] + List.filled(8, played("GBGBGBGBGB", :choppy, :choppy))
+  )
+  tab.resize(390, 844)
+  expect count_by_eye(tab) == [2, 0, 8]
+  expect (boxes(tab, "circle.fair").size, boxes(tab, "circle.streaky").size) == (1, 1)
+}
