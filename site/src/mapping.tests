@@ -1,7 +1,9 @@
 // Every urn can be counted on the mirror's map. These tests go by where things land on the screen.
+import random
 import test_tabs { BoundingBox, BrowserTab, css }
 
 import ./helpers { open_after, played }
+import ./rules/dice
 import ./rules/habit { Habit }
 import ./rules/round { Round }
 
@@ -68,4 +70,42 @@ test "two urns at 79% are two dots on a phone, each in its own color" {
   tab.resize(390, 844)
   expect count_by_eye(tab) == [2, 0, 8]
   expect (boxes(tab, "circle.fair").size, boxes(tab, "circle.streaky").size) == (1, 1)
+}
+
+fn expect_all_counted(rounds: List<Round>) {
+  tab = open_map(rounds)
+  for width in [320, 390, 600, 860, 1280] {
+    tab.resize(width, 900)
+    expect count_by_eye(tab) == Habit.all.map(guess => rounds.count(round => round.guess == guess))
+  }
+}
+
+test "in any game and at any width, each lane adds up to the urns with that guess" {
+  set_time_limit(120s)
+  size = each(10, 25, 60, 300)
+  var rng = random.new(u64(size))
+  expect_all_counted(List.filled_by(size, _ => {
+    truth = Habit.all[rng.below(3)]
+    balls = truth.draw(dice.roll(10 + 5 * rng.below(7), edit rng))
+    Round { habit: truth, balls, guess: if rng.below(4) == 0 { :fair } else { truth } }
+  }))
+}
+
+// A row of `size` balls that has this many repeats.
+fn repeating(count: Int, size: Int) -> Text { ("G".repeat(count) + "GB".repeat(20))[..size] }
+
+test "so it does with every rate that an urn can have, and with large crowds side by side" {
+  set_time_limit(120s)
+  var rounds = List<Round>()
+  for size in 10..=40 by 5 {
+    for count in 0..size {
+      rounds.extend(Habit.all.map(guess => played(repeating(count, size), guess, guess)))
+    }
+  }
+
+  for count in 0..10 {
+    rounds.append(List.filled(120, played(repeating(count, 10), :fair, :fair)))
+  }
+
+  expect_all_counted(rounds)
 }
