@@ -148,6 +148,14 @@ row's balls are stored.
   finding. So are the rates that are shown, that your rows take over from your guesses in the text,
   and that the two rows are unnamed until you pick and named rightly afterward.
 
+**In each lane of the map, the dots that you can see and the counts that you can read add up to the
+urns with that guess.**
+
+- Proved: a lane's dots and counts add up to the urns with that guess, and an urn's rate is rounded
+  to the nearest ninth.
+- Only tested: which stack and color each urn gets, and that no dot or count touches another, at
+  widths from 320 px up.
+
 ## Choices that the owner has settled
 
 - **The rate from guesses stays uncorrected.** It follows the urns that you called fair, so after
@@ -187,8 +195,9 @@ row's balls are stored.
   run. In the list, a row's verdict is the names of its giveaways.
 - **The mirror** invites you to make a row even while it's shut. A pair that has been dealt keeps
   the guesses and rows that it began with.
-- **The mirror's map** has dots for the latest five urns with the same guess and rate, and a count
-  for the rest.
+- **The mirror's map** rounds each urn's repeat rate to the nearest ninth, with halves rounded up.
+  Those are the rates that ten balls can have. Urns with the same guess and ninth share a stack, which
+  has dots for the latest five, and a count above or below them for the rest.
 
 ## Parts
 

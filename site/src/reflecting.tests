@@ -126,11 +126,11 @@ fn urns_in_lane(tab: BrowserTab, guess: Habit) -> Int {
   for i in 1..=tab.count(css(".guess-map svg > *")) {
     child = ":nth-child({i})"
     (dot, label) = (css(".guess-map circle{child}"), css(".guess-map .more{child}"))
-    if tab.count(dot) == 1 and (height_of(tab, dot, "cy") - middle).abs() < 28 {
+    if tab.count(dot) == 1 and (height_of(tab, dot, "cy") - middle).abs() < 50 {
       places.add((tab.attribute(dot, "cx"), height_of(tab, dot, "cy")))
     }
 
-    if tab.count(label) == 1 and height_of(tab, label, "y") == middle {
+    if tab.count(label) == 1 and (height_of(tab, label, "y") - middle).abs() < 50 {
       added += tab.texts(label)[0].to_int() else panic("a label is a number")
     }
   }

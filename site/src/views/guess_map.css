@@ -14,4 +14,6 @@ line { stroke: var(--muted-foreground); stroke-dasharray: 2 4 }
 text { fill: var(--muted-foreground); font-size: 13px; text-anchor: middle; dominant-baseline: central }
 .lane { text-anchor: end }
 .you { fill: var(--primary); font-weight: 700 }
-.more { fill: var(--foreground); stroke: var(--background); stroke-width: 3; paint-order: stroke; font-size: 10px; text-anchor: start }
+
+/* The outline breaks a line that would run through a count. */
+.more { fill: var(--foreground); stroke: var(--background); stroke-width: 6; stroke-linejoin: round; paint-order: stroke; font-size: 11px }

@@ -1,30 +1,19 @@
 // Where the mirror's row came from, and every urn, placed by its repeat rate and the player's
 // guess.
-import ../rules/balls { pairs, repeats }
 import ../rules/habit { Habit }
 import ../rules/intuition { Sample }
 import ../rules/round { Round }
+import ../rules/stacks { Stack }
 import ../wording
 
-const lane_height = 56
+const lane_height = 100
 const height = lane_height * 3
 
-// A crowd's latest urns take these offsets, so as not to hide each other, and the rest are counted.
-const offsets = [0, -10, 10, -20, 20]
+// How far each of a stack's dots is from the middle of its lane, and how far its count is.
+const dot_offsets = [0, -13, 13, -26, 26]
+const count_offset = 40
 
 fn lane_middle(guess: Habit) -> Int { Int(guess) * lane_height + lane_height / 2 }
-
-fn repeat_percent(round: Round) -> F64 { F64(100 * repeats(round.balls)) / F64(pairs(round.balls)) }
-
-// The urns that have the same guess and the same whole percentage, newest first.
-fn crowds(rounds: [Round]) -> List<List<Round>> {
-  var found = Map<(Habit, Int), List<Round>>()
-  for round in reverse rounds {
-    found.get_or_insert((round.guess, repeat_percent(round).to_int_clamped(0, 100)), []).push(round)
-  }
-
-  found.values()
-}
 
 pub view GuessMap(rounds: [Round], sample: Sample?) {
   rate = sample?.rate() else intuition.fair_rate(rounds)
@@ -45,10 +34,14 @@ pub view GuessMap(rounds: [Round], sample: Sample?) {
         <Axes/>
         <line class="yours" x1={wording.rate(rate)} x2={wording.rate(rate)} y2={height}/>
         <text class="you" x={wording.rate(rate)} y="-10">"you"</text>
-        for i, crowd in crowds(rounds) key i { <Crowd rounds={crowd}/> }
+        for guess in Habit.all {
+          for place, stack in stacks.lane(rounds, guess) key place {
+            <Dots stack={stack} place={place} y={lane_middle(guess)}/>
+          }
+        }
       </svg>
       <figcaption class="muted">
-        "Each dot is an urn, placed by how often it repeated. It was really "
+        "Each dot is an urn, placed by about how often it repeated. It was really "
         <b class="streaky">"streaky"</b>", "
         <b class="fair">"fair"</b>
         " or "
@@ -58,16 +51,16 @@ pub view GuessMap(rounds: [Round], sample: Sample?) {
   </section>
 }
 
-view Crowd(rounds: [Round]) {
-  y = lane_middle(rounds[0].guess)
-  drawn = min(rounds.size, offsets.size)
+view Dots(stack: Stack, place: Int, y: Int) {
+  x = (F64(100 * place) / F64(stacks.last_place)).to_fixed(1)
 
-  for i, round in rounds[..drawn] key i {
-    x = repeat_percent(round).to_fixed(1)
-    <circle class="{round.habit.name}" cx="{x}%" cy={y + offsets[i]} r="6"/>
+  for i, habit in stack.dots key i {
+    <circle class="{habit.name}" cx="{x}%" cy={y + dot_offsets[i]} r="6"/>
   }
-  if rounds.size > drawn {
-    <text class="more" x="{repeat_percent(rounds[0])}%" dx="7" y={y}>"+{rounds.size - drawn}"</text>
+  // A long count is wider than its stack on a phone, so neighbors take turns above and below.
+  if stack.more > 0 {
+    offset = if place % 2 == 0 { -count_offset } else { count_offset }
+    <text class="more" x="{x}%" y={y + offset}>"+{stack.more}"</text>
   }
 }
 
