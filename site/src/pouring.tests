@@ -194,7 +194,9 @@ test "only the urn on the table can be poured, and only from Play" {
   expect read_rack(tab, ".stage").size == 40
 }
 
-test "a tab that has fallen behind pours neither urn, and catches up" {
+// A tab on urn 1's reveal, which hasn't heard that another has guessed urn 2. It comes with the
+// saved game, and urn 2's balls.
+fn open_frozen_reveal() -> (BrowserTab, Text?, Text) {
   other = open_streaky_reveal()
   first_reveal = other.stored(:unsent, "game") else ""
   other.click("Next urn")
@@ -206,10 +208,26 @@ test "a tab that has fallen behind pours neither urn, and catches up" {
   frozen = open_saved(first_reveal)
   frozen.store(:unsent, "game", newer, is_heard: false)
   expect frozen.texts(css(".urn-number")) == ["Urn 1"]
+  (frozen, newer, second_urn)
+}
+
+test "a tab that has fallen behind pours neither urn, and catches up" {
+  (frozen, newer, second_urn) = open_frozen_reveal()
   if each(false, true) { frozen.press("r") } else { frozen.click(pour) }
   expect frozen.stored(:unsent, "game") == newer
   expect frozen.texts(css(".urn-number")) == ["Urn 2"] and read_rack(frozen, ".stage") == second_urn
   expect frozen.is_visible(pour)
+}
+
+test "nor does its Next urn skip a reveal that it never showed" {
+  (frozen, newer, second_urn) = open_frozen_reveal()
+  if each(false, true) { frozen.press("n") } else { frozen.click("Next urn") }
+  expect frozen.texts(css(".urn-number")) == ["Urn 2"] and read_rack(frozen, ".stage") == second_urn
+  expect frozen.stored(:unsent, "game") == newer
+  expect frozen.is_visible(pour) and frozen.is_focused(css("h2"))
+
+  frozen.press("n")
+  expect frozen.texts(css(".urn-number")) == ["Urn 3"] and frozen.is_focused(css("#stage"))
 }
 
 test "two tabs share one pour" {
