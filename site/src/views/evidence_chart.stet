@@ -55,7 +55,11 @@ pub view EvidenceChart(round: Round) {
     @chosen = min(shelf * shelf_size + column + 1, @count)
   }
 
-  <figure class="evidence" class.long={@count > shelf_size} class.has-poured={not round.poured.is_empty()}>
+  <figure
+    class="evidence"
+    class.long={@count > shelf_size}
+    class.has-poured={not round.poured.is_empty()}
+  >
     <Odds row={@row[..@number]}/>
     // The chart appears under the pointer that has just guessed. So it ignores hovering, and the
     // second half of a double click, and opens on the last ball.

@@ -57,6 +57,7 @@ view Dots(stack: Stack, place: Int, y: Int) {
   for i, habit in stack.dots key i {
     <circle class="{habit.name}" cx="{x}%" cy={y + dot_offsets[i]} r="6"/>
   }
+
   // A long count is wider than its stack on a phone, so neighbors take turns above and below.
   if stack.more > 0 {
     offset = if place % 2 == 0 { -count_offset } else { count_offset }

@@ -45,7 +45,9 @@ pub view Strip(row: [Color], columns: Int, ringed: [Bool] = [], poured: Int = 0)
     role="img"
     aria-label={describe(row)}
   >
-    if poured > 0 { <Trays start={row.size - poured} end={row.size} columns={columns}/> }
+    if poured > 0 {
+      <Trays start={row.size - poured} end={row.size} columns={columns}/>
+    }
     <Rack row={row} columns={columns}/>
     for i, has_ring in ringed key i {
       (x, y) = place(i, columns)
