@@ -54,14 +54,11 @@ fn make_move(move: Move) {
   @saved.change(it => apply(move, edit it, seen))
 }
 
-// A tab that was frozen may have `seen` an older game than the one that's saved. Its purchase,
-// guess or pour was meant for other balls, so it only catches up.
+// A tab that was frozen may have `seen` an older game than the one that's saved. Its press was
+// meant for other balls, so it only catches up. A draw is no press, and any tab may make it.
 fn apply(move: Move, edit newest: Game, seen: Game) {
   claim game.keeps_its_word(old newest, newest)
-  claim if old newest != seen and move is :buy_handful | :guess(_) | :pour_rest {
-    identical(newest, old newest)
-  }
-
+  claim if old newest != seen and move != :draw { identical(newest, old newest) }
   claim if move == :pour_rest { newest.points == old newest.points }
   claim if move == :pour_rest and old newest == seen and seen.can_pour_rest() {
     game.is_poured_out(old newest, newest)
