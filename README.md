@@ -110,11 +110,10 @@ never costs or earns a point.**
 - Rolling the site back to the page from before pouring erases every pour at the next move. The
   points and the guesses are kept.
 
-**A tab that has fallen behind makes no guess, purchase or pour, and changes no row.**
+**A tab that has fallen behind makes no guess, purchase or pour, brings no urn and changes no row.**
 
 - Proved: such a press is ignored if the saved game or rows differ from the tab's own copy.
 - Only tested: that this copy is what the tab was showing.
-- Next urn isn't ignored, so it can leave behind an urn that another tab could still have poured.
 
 **A bet depends only on the balls before it in that row.**
 
@@ -182,9 +181,10 @@ urns with that guess.**
   window that's under 1,168 px wide.
 - **An urn that was opened before pouring existed** has nothing to pour, since its other balls
   weren't kept. One that was still sealed can be poured after your guess.
-- **A tab that has fallen behind** another, as a frozen one can, ignores its next guess, purchase or
-  pour, and shows the newest game. One whose rows are behind ignores its next press on a row in the
-  same way. Making a row in one tab never costs you a guess in another, nor the other way round.
+- **A tab that has fallen behind** another, as a frozen one can, ignores its next guess, purchase,
+  pour or Next urn, and shows the newest game. One whose rows are behind ignores its next press on a
+  row in the same way. Making a row in one tab never costs you a guess in another, nor the other way
+  round.
 - **There's no last urn.** Start over, in the review, erases the game and your rows. A saved game
   that can't be read, or whose points don't add up, is left as it is, and the page says so and offers
   Start over. So are rows that can't be read, and meanwhile the game goes on without them.

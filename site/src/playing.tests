@@ -147,6 +147,8 @@ test "the game goes on when the browser can't save it" {
   wait(3s)
   tab.click("Fair")
   expect tab.texts(css(".purse")) == ["130 points"]
+  tab.click("Next urn")
+  expect tab.is_visible("Urn 2")
 }
 
 test "a round can be played by keys, and a held key buys once" {

@@ -64,12 +64,13 @@ fn apply(move: Move, edit newest: Game, seen: Game) {
     game.is_poured_out(old newest, newest)
   }
 
+  if newest != seen and move != :draw { return }
   match move {
     :bring_urn(seed) => newest.bring_urn(seed)
     :draw => newest.draw()
-    :buy_handful => if newest == seen { newest.buy_handful() }
-    :guess(choice) => if newest == seen { newest.guess(choice) }
-    :pour_rest => if newest == seen { newest.pour_rest() }
+    :buy_handful => newest.buy_handful()
+    :guess(choice) => newest.guess(choice)
+    :pour_rest => newest.pour_rest()
   }
 }
 

@@ -7,10 +7,11 @@ import ./mantel { Mantel }
 import ./revelation { Reveal }
 import ./stage { Stage }
 
-// Moving the focus also brings the urn back into view on a phone.
+// Moving the focus also brings the urn back into view on a phone. A tab that has only caught up to a
+// later reveal leaves the focus on that.
 fn next_urn() {
   session.bring_urn()
-  Window.focus("stage")
+  if session.current.urn is not none { Window.focus("stage") }
 }
 
 pub fn make_move(move: Move) {
