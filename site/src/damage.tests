@@ -84,3 +84,20 @@ test "no key makes a row while the game can't be read" {
   tab.press("g")
   expect tab.stored(:unsent, "rows") is none
 }
+
+test "Erase my rows asks first, and then gives me an empty row and keeps my game" {
+  tab = open_saved(sound_game())
+  tab.store(:unsent, "rows", "nonsense")
+  for label in ["Be the urn", "Erase my rows", "Cancel"] { tab.click(label) }
+  expect tab.texts(css("h2")) == ["Your saved list of rows can’t be read"]
+  expect tab.stored(:unsent, "rows") == "nonsense" and not tab.is_visible("Start over")
+
+  for label in ["Erase my rows", "Erase"] { tab.click(label) }
+  expect tab.is_visible("100 balls to go") and tab.is_focused(css("#studio"))
+  tab.press("g")
+  tab.reload()
+  expect tab.texts(css(".purse, .urn-number")) == ["130 points", "Urn 2"]
+  expect read_rack(tab, ".stage") == "GGBGBBBGBG" and tab.stored(:unsent, "game") == sound_game()
+  tab.click("Be the urn")
+  expect read_rack(tab, ".board") == "G"
+}
