@@ -1,5 +1,5 @@
 // A saved game may be damaged, or written by a version of the page that this one can't follow.
-import test_tabs { TabStorageArea, css, wait }
+import test_tabs { BrowserTab, TabStorageArea, css, wait }
 
 import ./helpers { open_saved, open_urn, played, read_rack, saved_rows, sealed_game }
 import ./rules/helpers as rule_helpers { solid }
@@ -100,4 +100,41 @@ test "Erase my rows asks first, and then gives me an empty row and keeps my game
   expect read_rack(tab, ".stage") == "GGBGBBBGBG" and tab.stored(:unsent, "game") == sound_game()
   tab.click("Be the urn")
   expect read_rack(tab, ".board") == "G"
+}
+
+// This takes whatever way out the notice offers.
+fn mend_rows(tab: BrowserTab) {
+  tab.click(css("main [role=alert] button"))
+  tab.click("Erase")
+}
+
+test "getting my rows going again costs no game anything, whatever state it's in" {
+  tab = open_saved(sound_game(), area: each(TabStorageArea.unsent, TabStorageArea.local))
+  for key in each("", "m", "f", "fr").chars { tab.press("{key}") }
+  wait(2s)
+  tab.store(:unsent, "rows", "nonsense")
+  tab.set_storage_full(each(false, true))
+  saves = [tab.stored(:unsent, "game"), tab.stored(:local, "game")]
+  before = tab.texts(css(".purse, .play"))
+
+  tab.click("Be the urn")
+  mend_rows(tab)
+  expect [tab.stored(:unsent, "game"), tab.stored(:local, "game")] == saves
+  tab.press("b")
+  expect read_rack(tab, ".board") == "B"
+  tab.click("Play")
+  expect tab.texts(css(".purse, .play")) == before
+}
+
+test "nor does it cost a move or a row that this tab hasn't heard of" {
+  tab = open_saved(sound_game())
+  tab.store(:unsent, "rows", "nonsense")
+  tab.click("Be the urn")
+  (game, rows) = (sealed_game(:choppy, "GB", drawn: 15), saved_rows([solid], draft: "GB"))
+  tab.store(:unsent, "game", game, is_heard: false)
+  tab.store(:unsent, "rows", rows, is_heard: false)
+
+  mend_rows(tab)
+  expect tab.stored(:unsent, "game") == game and tab.stored(:unsent, "rows") == rows
+  expect read_rack(tab, ".board") == "GB"
 }
