@@ -61,10 +61,10 @@ site/src/app.stet and session.stet. Every proof below has these limits:
   makes all 40 balls, by the stated odds, before any is shown.
 - Proved: no move changes the habit or the balls, and draws bring them out in order. Only a guess
   opens the urn, which then shows that habit and the balls that came out.
-- Proved: no move changes an opened urn, except that a pour adds its other balls. Start over waits
-  for a yes in a dialog.
-- Refused by the compiler: a save anywhere but in session.stet's `make_move`, `change_rows` and
-  `start_over`.
+- Proved: no move changes an opened urn, except that a pour adds its other balls. Start over and
+  Erase my rows each wait for a yes in a dialog.
+- Refused by the compiler: a save anywhere but in session.stet's `make_move`, `change_rows`,
+  `start_over` and `erase_unreadable_rows`.
 - Only tested: that the urn is saved before its first ball, and that the page never passes over one
   urn for another.
 
@@ -131,7 +131,7 @@ row's balls are stored.
 - Only tested: that a row in progress shows nothing to steer by, and that a real coin shows a
   giveaway about 8% of the time.
 
-**Making rows never changes your points, your guesses or the sealed urn.**
+**Making or erasing rows never changes your points, your guesses or the sealed urn.**
 
 - This is only tested. The rows are saved apart from the game, and their rules never see it.
 
@@ -187,7 +187,10 @@ urns with that guess.**
   round.
 - **There's no last urn.** Start over, in the review, erases the game and your rows. A saved game
   that can't be read, or whose points don't add up, is left as it is, and the page says so and offers
-  Start over. So are rows that can't be read, and meanwhile the game goes on without them.
+  Start over.
+- **Rows that can't be read** are left as they are too, and the game goes on without them. Their
+  notice offers Erase my rows, which keeps the game. If another tab has made readable rows by then,
+  it erases nothing, and shows those.
 - **A finished row's result** stays up, even after a reload, until you choose Make another. The
   buttons stay where they were, switched off, so that a tap too many lands on nothing. A ring marks
   each ball that the page called. An earlier row reopens in a dialog, where the keys do nothing.

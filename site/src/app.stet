@@ -19,12 +19,18 @@ claim before Game.bring_urn(_, seed) {
   any Random.bytes(_) returned bytes { bytes.le64(0) == seed }
 }
 
-// Starting over throws a sealed urn away, so the player has to have agreed to it.
+// Nothing is erased unless the player has agreed to it.
 claim before session.start_over() { dialog.confirm returned true }
+claim before session.erase_unreadable_rows() { dialog.confirm returned true }
 
 // Apart from that, the saved game only changes by a move, which keeps the urn and the rounds, and
 // the saved rows by a press, which keeps those that are finished.
-claim never uses Storage.set except [session.make_move, session.change_rows, session.start_over]
+claim never uses Storage.set except [
+  session.make_move,
+  session.change_rows,
+  session.start_over,
+  session.erase_unreadable_rows,
+]
 
 // A save while the page is opening could take the place of a newer one that a crash has hidden.
 claim before Storage.set(_, _, _) { session.may_save() returned true }
@@ -75,6 +81,20 @@ action ask_to_start_over() {
   @screen = :play
 }
 
+action ask_to_erase_rows() {
+  skip if running
+
+  is_sure = await dialog.confirm(
+    "Erase your rows?",
+    detail: "All your rows will be erased. Your points and your urns will be kept.",
+    accept: "Erase",
+    is_destructive: true,
+  )
+  if not is_sure { return }
+  session.erase_unreadable_rows()
+  go_to_studio()
+}
+
 task await_mirror {
   run while session.has_opened and session.current.rounds.size < intuition.urns_needed
 
@@ -116,7 +136,9 @@ view Page() {
       <tabs.Panel id="screens">
         match @screen {
           _ if not session.has_opened => <p class="muted" role="status">"Opening your game…"</p>
-          _ if session.is_unreadable => <Unreadable what="game"/>
+          _ if session.is_unreadable => <Unreadable what="game">
+            <button on.click={ask_to_start_over()}>"Start over"</button>
+          </Unreadable>
           :play => <Play game={game} on.look_in_mirror={@screen = :mirror}/>
           :review => <Review
             rounds={game.rounds}
@@ -128,7 +150,9 @@ view Page() {
             finished={session.rows.finished}
             on.make_row={go_to_studio()}
           />
-          :studio if session.has_unreadable_rows => <Unreadable what="list of rows"/>
+          :studio if session.has_unreadable_rows => <Unreadable what="list of rows">
+            <button on.click={ask_to_erase_rows()}>"Erase my rows"</button>
+          </Unreadable>
           :studio => <Studio rows={session.rows}/>
         }
       </tabs.Panel>
@@ -139,13 +163,14 @@ view Page() {
   </div>
 }
 
-view Unreadable(what: Str) {
+// `children` has the way out.
+view Unreadable(what: Str, children: view()) {
   <section class="panel" role="alert">
     <h2>"Your saved {what} can’t be read"</h2>
     <p class="muted">
       "It has been left as it is. If a newer version of this page saved it, a reload will bring it "
       "back."
     </p>
-    <p><button on.click={ask_to_start_over()}>"Start over"</button></p>
+    <p>children()</p>
   </section>
 }

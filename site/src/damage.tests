@@ -69,11 +69,12 @@ test "rows that can't be read are left alone until the player agrees, and the ga
   tab.press("g")
   expect tab.texts(css("h2")) == ["Your saved list of rows can’t be read"]
 
-  for label in ["Play", "Fair", "Be the urn", "Start over", "Cancel"] { tab.click(label) }
+  for label in ["Play", "Fair", "Be the urn", "Erase my rows", "Cancel"] { tab.click(label) }
   expect tab.texts(css(".purse")) == ["230 points"] and tab.stored(:unsent, "rows") == text
 
   tab.set_storage_full(each(false, true))
-  for label in ["Start over", "Erase", "Be the urn", "Blue"] { tab.click(label) }
+  way_out: List<Text> = each(["Erase my rows"], ["Review", "Start over"])
+  for label in way_out + ["Erase", "Be the urn", "Blue"] { tab.click(label) }
   expect read_rack(tab, ".board") == "B"
 }
 

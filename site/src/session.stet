@@ -116,13 +116,24 @@ fn apply_press(press: Press, edit newest: Rows, seen: Rows) {
 }
 
 // The new game has its urn already, since a slot won't replace unreadable text with its default.
-// For the same reason, the rows' text is removed first.
 pub fn start_over() {
   if not may_save() { return }
   var fresh = Game()
   fresh.bring_urn(new_seed())
   @saved.set(fresh)
   @earlier.set(Game())
+  clear_rows()
+}
+
+// Another tab may have erased them already, and made new ones that this tab never showed.
+pub fn erase_unreadable_rows() {
+  if not may_save() { return }
+  @saved_rows.read_again()
+  if @has_unreadable_rows { clear_rows() }
+}
+
+// The text is removed first, since the empty rows are their slot's default.
+fn clear_rows() {
   _ = Storage.set(:unsent, rows_key, none)
   @saved_rows.set(Rows())
 }

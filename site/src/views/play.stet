@@ -7,8 +7,8 @@ import ./mantel { Mantel }
 import ./revelation { Reveal }
 import ./stage { Stage }
 
-// Moving the focus also brings the urn back into view on a phone. A tab that has only caught up to a
-// later reveal leaves the focus on that.
+// Moving the focus also brings the urn back into view on a phone. A tab that has only caught up to
+// a later reveal leaves the focus on that.
 fn next_urn() {
   session.bring_urn()
   if session.current.urn is not none { Window.focus("stage") }
