@@ -88,6 +88,10 @@ def survives(browser, stored, newest, hold):
     browser.visit("/icon.svg")
     browser.run(f"localStorage.clear(); Object.assign(localStorage, {json.dumps(stored)}); null")
     script = browser.send("Page.addScriptToEvaluateOnNewDocument", source=hold)
+
+    # Someone who's kept waiting may also click, and reload.
+    browser.visit("/")
+    browser.click_at(5, 500)
     browser.visit("/")
     browser.send("Page.removeScriptToEvaluateOnNewDocument", **script)
 
