@@ -1,7 +1,7 @@
 // A saved game may be damaged, or written by a version of the page that this one can't follow.
 import test_tabs { BrowserTab, TabStorageArea, css, wait }
 
-import ./helpers { open_saved, open_urn, played, read_rack, saved_rows, sealed_game }
+import ./helpers { open_after, open_saved, open_urn, played, read_rack, saved_rows, sealed_game }
 import ./rules/helpers as rule_helpers { solid }
 
 with test_tabs
@@ -84,6 +84,36 @@ test "no key makes a row while the game can't be read" {
   tab.store(:unsent, "game", "not a game")
   tab.press("g")
   expect tab.stored(:unsent, "rows") is none
+}
+
+test "if neither the game nor the rows can be read, Start over is the one way out, and mends both" {
+  tab = open_saved("nonsense")
+  tab.store(:unsent, "rows", "nonsense")
+  tab.click("Be the urn")
+  expect tab.texts(css("h2, main button")) == ["Your saved game can’t be read", "Start over"]
+
+  for label in ["Start over", "Erase"] { tab.click(label) }
+  expect tab.texts(css(".purse, .urn-number")) == ["30 points", "Urn 1"]
+  tab.click("Be the urn")
+  tab.press("g")
+  expect tab.is_visible("99 balls to go")
+}
+
+test "while the rows can't be read, the mirror goes by guesses, and Make a row leads to the notice" {
+  tab = open_after(List.filled(10, played("GGGBBGGBBG", :fair, :fair)))
+  tab.store(:unsent, "rows", "nonsense")
+  expect tab.texts(css(".purse")) == ["1,030 points"]
+  for label in ["Mirror", "A is the fair one"] { tab.click(label) }
+  expect tab.is_visible("To you, fair repeats 56% of the time")
+  tab.click("Make a row")
+  expect tab.texts(css("h2")) == ["Your saved list of rows can’t be read"]
+
+  tab.click("Erase my rows")
+  expect tab.is_visible("Erase your rows?")
+  expect tab.is_visible("All your rows will be erased. Your points and your urns will be kept.")
+  tab.press("escape")
+  expect tab.texts(css("h2")) == ["Your saved list of rows can’t be read"]
+  expect not tab.is_visible("Erase your rows?") and tab.stored(:unsent, "rows") == "nonsense"
 }
 
 test "Erase my rows asks first, and then gives me an empty row and keeps my game" {

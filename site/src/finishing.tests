@@ -150,6 +150,18 @@ test "finished rows are listed newest first, and a row in progress isn't" {
   expect tab.texts(css("tbody .sensible")) == ["Could pass for a coin"]
 }
 
+test "the list sorts by repeats or by right bets, and still reopens the row that's chosen" {
+  tab = open_result([solid, striped, paired])
+  tab.click("Repeats")
+  expect tab.texts(css("tbody td:first-child, tbody td:nth-child(2)"))
+    == ["Row 2", "0", "Row 3", "50", "Row 1", "99"]
+  tab.click("Right bets")
+  expect tab.texts(css("tbody td:first-child, tbody td:nth-child(3)"))
+    == ["Row 1", "96", "Row 3", "97", "Row 2", "99"]
+  tab.click("Reopen row 1")
+  expect tab.texts(css("dialog .bets h3")) == ["The page called 96 of 99 balls rightly"]
+}
+
 test "any row can be reopened, and no key reaches the row in progress behind it" {
   at = each(0..5)
   tab = open_result(cases.map(case => case.letters))

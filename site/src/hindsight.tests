@@ -1,7 +1,7 @@
 // Wherever a poured urn is shown, it's clear which balls were out at the guess.
 import test_tabs { BoundingBox, BrowserTab, css, wait }
 
-import ./helpers { open_after, open_urn, played, poured }
+import ./helpers { open_after, open_urn, played, poured, read_rack }
 import ./rules/habit { Habit }
 import ./wording { explanation }
 
@@ -47,6 +47,23 @@ test "Review's table says which balls were poured, and shows their runs on a pho
   expect tab.texts(css("tbody .pour-note"))
     == ["You guessed after 15 balls, and poured the other 25."]
   expect tab.count(css("tbody .tray")) == 3
+}
+
+test "the table's shelves and trays follow the window across 1,168 px, and back" {
+  set_time_limit(120s)
+  tab = open_after([
+    poured(turncoat, 15, :streaky, :streaky),
+    played(turncoat[..15], :streaky, :fair),
+  ])
+  tab.click("Review")
+  (first, second) = ("tbody tr:last-child", "tbody tr:first-child")
+  for (width, columns, trays) in [(1168, 20, 2), (1167, 10, 3), (1168, 20, 2)] {
+    tab.resize(width, 900)
+    expect read_rack(tab, first, columns: columns) == turncoat
+    expect tab.count(css("{first} .tray")) == trays and tab.count(css("{first} .pour-note")) == 1
+    expect read_rack(tab, second, columns: columns) == turncoat[..15]
+    expect tab.count(css("{second} .tray, {second} .pour-note")) == 0
+  }
 }
 
 test "an urn that was bought to its end has nothing marked as poured" {

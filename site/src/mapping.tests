@@ -72,6 +72,19 @@ test "two urns at 79% are two dots on a phone, each in its own color" {
   expect (boxes(tab, "circle.fair").size, boxes(tab, "circle.streaky").size) == (1, 1)
 }
 
+test "two full stacks side by side each have five dots and a count of their own" {
+  set_time_limit(120s)
+  tab = open_map(
+    List.filled(7, played("GGBBGGBBGB", :choppy, :fair))
+      + List.filled(7, played("GGGBBGGBBG", :streaky, :fair))
+  )
+  expect count_by_eye(tab) == [0, 14, 0]
+  for (habit, x) in [(Habit.choppy, "44.4%"), (Habit.streaky, "55.6%")] {
+    expect tab.count(css(".guess-map circle.{habit.name}[cx='{x}']")) == 5
+    expect tab.texts(css(".guess-map .more[x='{x}']")) == ["+2"]
+  }
+}
+
 fn expect_all_counted(rounds: List<Round>) {
   tab = open_map(rounds)
   for width in [320, 390, 600, 860, 1280] {

@@ -151,6 +151,21 @@ test "the game goes on when the browser can't save it" {
   expect tab.is_visible("Urn 2")
 }
 
+test "the page says that it couldn't save, and a reload goes back to the last save" {
+  tab = open_urn(:fair, "GGBGBBBGBG")
+  wait(3s)
+  notice = "Your changes couldn't be saved on this device."
+  expect tab.texts(css(".purse")) == ["30 points"] and not tab.is_visible(notice)
+  tab.set_storage_full(true)
+  tab.click("Fair")
+  expect tab.texts(css(".purse")) == ["130 points"] and tab.is_visible(notice)
+
+  tab.reload()
+  expect tab.texts(css(".purse, .urn-number, h2"))
+    == ["30 points", "Urn 1", "What is this urn’s habit?"]
+  expect read_rack(tab, ".stage") == "GGBGBBBGBG"
+}
+
 test "a round can be played by keys, and a held key buys once" {
   (key, guess) = each(("s", "streaky"), ("f", "fair"), ("c", "choppy"))
   tab = open_urn(:fair, "GGBGBBBGBG")

@@ -186,6 +186,28 @@ test "someone who always backed the favorite isn't told that they misjudge chanc
   expect tab.has_text(css(".reading"), "it may just be the luck of the urns")
 }
 
+test "someone whose fair urns repeated half the time is told that they're close" {
+  tab = open_mirror(
+    List.filled(7, played("GGBBGGBBGB", :choppy, :fair))
+      + List.filled(7, played("GGGBBGGBBG", :streaky, :fair))
+  )
+  tab.click("A is the fair one")
+  expect tab.texts(css(".reading > *")) == [
+    "To you, fair repeats 50% of the time",
+    "A fair urn repeats 50% of the time, so you’re close. "
+      + "Most people expect fewer streaks than chance really makes.",
+    "Your rate comes from the 14 urns you called fair. The more you play, the better the likeness.",
+  ]
+
+  (fair, yours) = if tab.is_visible("A: Truly fair") { (0, 1) } else { (1, 0) }
+  repeats = tab.texts(css(".tally div:first-child dd"))
+  expect repeats[yours] == "50"
+  expect tab.is_visible(
+    "Your idea of fair made 50 repeats, and the coin made {repeats[fair]}. "
+      + "About 19 times in 20, a coin makes 40 to 59."
+  )
+}
+
 // Every one of these guesses is sensible, and their rate is 56%.
 fn flawless() -> List<Round> { List.filled(10, played("GGGBBGGBBG", :fair, :fair)) }
 

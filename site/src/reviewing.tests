@@ -36,6 +36,26 @@ test "the urns are listed newest first" {
   expect read_rack(tab, "tbody tr:nth-child(10)", columns: 20) == "GBGBGBGBGBGGBGB"
 }
 
+test "the table sorts points as numbers, and a replay still opens its own urn" {
+  tab = open_after([
+    played("GGGGGBBBBBGGGGG", :streaky, :streaky),
+    played("GGGGGBBBBBGGGGGBBBBB", :streaky, :fair),
+    played("GBGBGBGBGB", :choppy, :choppy),
+    played("GGGBBGGBBG", :fair, :choppy),
+  ])
+  expect tab.texts(css(".purse")) == ["215 points"]
+  (urns, points) = (css("tbody td:first-child"), css("tbody td:last-child"))
+  for label in ["Review", "Points"] { tab.click(label) }
+  expect tab.texts(urns) == ["Urn 2", "Urn 4", "Urn 1", "Urn 3"]
+  expect tab.texts(points) == ["−10", "0", "+95", "+100"]
+
+  tab.click("Points")
+  expect tab.texts(urns) == ["Urn 3", "Urn 1", "Urn 4", "Urn 2"]
+  expect tab.texts(points) == ["+100", "+95", "0", "−10"]
+  tab.click("Replay urn 2")
+  expect tab.texts(css("dialog .payout")) == ["You said fair: −10 points (0 won, 10 spent)"]
+}
+
 test "a strip has room for a shelf that's only partly full" {
   tab = open_after([played("GGBGB".repeat(5), :fair, :fair)])
   tab.click("Review")
