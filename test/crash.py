@@ -6,7 +6,7 @@ from chromium import open_site
 
 TABLE = """document.querySelector('.purse').textContent + ', '
     + document.querySelector('.play').textContent"""
-HAS_POURED = "document.querySelector('.play :is(.verdict, .choice:not([aria-disabled=true]))')"
+HAS_DRAWN = "document.querySelector('.play :is(.verdict, .choice:not([aria-disabled=true]))')"
 
 MOVES = [
     [],  # The first urn comes by itself.
@@ -21,7 +21,7 @@ MOVES = [
 def settled_table(browser):
     # A save takes a moment to reach the disk, and another to come back from it.
     time.sleep(2)
-    browser.wait_for(HAS_POURED)
+    browser.wait_for(HAS_DRAWN)
     return browser.run(TABLE)
 
 

@@ -4,7 +4,7 @@ import ./helpers { expect_counts_match, open_after, open_urn, played, read_rack 
 
 with test_tabs
 
-test "the first urn pours by itself, and the counts match at every ball" {
+test "the first urn's balls are drawn without a press, and the counts match at every ball" {
   tab = open_tab("/")
   var sizes_seen = Set<Int>()
   for _ in 0..30 {
@@ -26,7 +26,7 @@ test "the rack shows the free balls and no more, even if a run goes on inside th
   expect tab.texts(css(".stage [role=status]")) == ["3 gold, 1 blue, 2 gold, 4 blue"]
 }
 
-test "a reload in the middle of a pour goes on with the same urn" {
+test "a reload while balls are being drawn goes on with the same urn" {
   tab = open_urn(:fair, "GGGBGGBBBB")
   wait(1100ms)
   tab.reload()

@@ -28,7 +28,7 @@ test "nor is one whose poured or leftover balls don't make up an urn" {
   expect tab.texts(css("h2")) == ["Your saved game can’t be read"]
 }
 
-test "no pour, move or reload writes over such a game, even in a tab that hasn't heard of it" {
+test "no draw, move or reload writes over such a game, even in a tab that hasn't heard of it" {
   tab = open_urn(:fair, "GB")
   wait(each(1s, 3s))
   if each(false, true) { tab.press("f") }

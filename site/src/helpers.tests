@@ -86,7 +86,7 @@ fn middle(index: Int, columns: Int) -> (Int, Int) {
   (25 + index % columns * 50, 25 + index / columns * 50)
 }
 
-// The balls that are drawn inside `scope`, as letters. They're read by where they stand.
+// The balls that are shown inside `scope`, as letters. They're read by where they stand.
 pub fn read_rack(tab: BrowserTab, scope: Str, columns: Int = 10) -> Text {
   var letters = ""
   for i in 0..tab.count(css("{scope} .ball")) {

@@ -1,4 +1,4 @@
-// Wherever a verdict is drawn, its look goes by the judgment and not by the luck.
+// Wherever a verdict is shown, its look goes by the judgment and not by the luck.
 import test_tabs { BrowserTab, css }
 
 import ./helpers { open_after, played }
@@ -25,12 +25,12 @@ fn expect_reveal_of(tab: BrowserTab, scope: Str, index: Int) {
   expect tab.count(css("{scope} .verdict.sensible")) == if index < 2 { 1 } else { 0 }
 }
 
-test "the reveal draws an unlucky guess as sensible, and a lucky one as not" {
+test "the reveal shows an unlucky guess as sensible, and a lucky one as not" {
   index = each(0..4)
   expect_reveal_of(open_after(one_of_each()[..index + 1]), ".play", index)
 }
 
-test "the review's totals, its table and its replays draw them that way too" {
+test "the review's totals, its table and its replays show them that way too" {
   tab = open_after(one_of_each())
   tab.click("Review")
   expect tab.texts(css(".verdicts .verdict.sensible dt")) == sensible

@@ -85,7 +85,7 @@ test "a reload keeps a row in progress, and doesn't bring back a ball that was t
   }
 }
 
-test "two tabs make one row between them, while the urn pours" {
+test "two tabs make one row between them, while balls are being drawn" {
   (one, other) = (open_studio(), open_studio())
   for _ in 0..10 {
     one.press("g")

@@ -97,7 +97,7 @@ test "the page says why no more can be bought" {
   expect tab.is_enabled("Fair")
 }
 
-test "two tabs pour the same urn at once, and share its one guess" {
+test "two tabs draw from the same urn at once, and share its one guess" {
   one = open_urn(:fair, "GGBGBBBGBG")
   other = open_tab("/")
   wait(3s)
@@ -110,7 +110,7 @@ test "a tab that has fallen behind catches up, and makes no move on an urn that 
   tab = open_urn(:streaky, "GGGGGBBBBB")
   wait(3s)
 
-  // While this tab is frozen, another opens that urn and pours the next.
+  // While this tab is frozen, another opens that urn and draws from the next.
   earlier = played("GGGGGBBBBB", :streaky, :fair)
   newer = sealed_game(:choppy, "GBGBGBGBGB", rounds: [earlier], drawn: 10)
   tab.store(:unsent, "game", newer, is_heard: false)

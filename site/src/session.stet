@@ -146,8 +146,8 @@ task bring_first_urn {
   bring_urn()
 }
 
-task pour {
-  run while @can_play and @current.is_pouring()
+task draw_balls {
+  run while @can_play and @current.is_drawing()
 
   loop {
     await sleep(time_between_balls)

@@ -1,4 +1,5 @@
-// A whole game. A move that comes at the wrong time changes nothing.
+// A whole game. A move that comes at the wrong time changes nothing. Free and bought balls are
+// drawn, one at a time, before the guess. The rest may be poured, all at once, after it.
 import json { Json }
 
 import ./balls { Color }
@@ -82,7 +83,7 @@ pub proof fn gives_nothing_away(one: Game, other: Game) {
       and one.shown() == other.shown()
       and one.points == other.points
       and one.urn_number() == other.urn_number()
-      and one.is_pouring() == other.is_pouring()
+      and one.is_drawing() == other.is_drawing()
       and one.can_guess() == other.can_guess()
       and one.can_buy() == other.can_buy()
       and one.can_pour_rest() == other.can_pour_rest()
@@ -130,16 +131,16 @@ pub fn Game.urn_number(self) -> Int {
   if @revealed() is none { @rounds.size + 1 } else { @rounds.size }
 }
 
-pub fn Game.is_pouring(self) -> Bool {
+pub fn Game.is_drawing(self) -> Bool {
   claim result == (@urn is some(urn) and @shown().size < urn.allowed)
 
-  @urn is some(urn) and urn.is_pouring()
+  @urn is some(urn) and urn.is_drawing()
 }
 
 pub fn Game.can_guess(self) -> Bool {
   claim result == (@urn is some(urn) and @shown().size == urn.allowed)
 
-  @urn is some(urn) and not urn.is_pouring()
+  @urn is some(urn) and not urn.is_drawing()
 }
 
 pub fn Game.can_buy(self) -> Bool {
@@ -159,7 +160,7 @@ pub fn Game.can_pour_rest(self) -> Bool {
 pub fn Game.bring_urn(edit self, seed: u64) {
   claim never panics
   claim if old @urn is none {
-    @urn is some(urn) and urn.comes_from(Throw(seed)) and @is_pouring() and @shown().is_empty()
+    @urn is some(urn) and urn.comes_from(Throw(seed)) and @is_drawing() and @shown().is_empty()
   } else {
     identical(self, old self)
   }
@@ -173,7 +174,7 @@ pub fn Game.bring_urn(edit self, seed: u64) {
 
 pub fn Game.draw(edit self) {
   claim never panics
-  claim if old @is_pouring() {
+  claim if old @is_drawing() {
     @shown().size == (old @shown()).size + 1 and @points == old @points
   } else {
     identical(self, old self)
@@ -200,7 +201,7 @@ pub fn Game.guess(edit self, guess: Habit) {
   claim if old @can_guess() { @can_pour_rest() == (@shown().size < 40) }
 
   urn = @urn else return
-  if urn.is_pouring() { return }
+  if urn.is_drawing() { return }
   round = urn.open(guess)
   @points += round.winnings()
   @rounds.push(round)

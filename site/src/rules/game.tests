@@ -1,11 +1,11 @@
-fn pour(edit game: Game) {
-  while game.is_pouring() { game.draw() }
+fn draw_all(edit game: Game) {
+  while game.is_drawing() { game.draw() }
 }
 
 fn game_with_urn(seed: u64) -> Game {
   var game = Game()
   game.bring_urn(seed)
-  pour(edit game)
+  draw_all(edit game)
   game
 }
 
@@ -13,7 +13,7 @@ test "a handful is added after the balls that were already out" (seed: u64) {
   var game = game_with_urn(seed)
   free = game.shown()
   game.buy_handful()
-  pour(edit game)
+  draw_all(edit game)
   expect (free.size, game.shown().size, game.points) == (10, 15, 25)
   expect game.shown()[..10] == free
 }
@@ -30,14 +30,14 @@ test "the starting points empty one urn, and only a win buys more" (seed: u64, g
   var game = game_with_urn(seed)
   for _ in 0..7 {
     game.buy_handful()
-    pour(edit game)
+    draw_all(edit game)
   }
 
   expect (game.shown().size, game.points) == (40, 0)
 
   game.guess(guess)
   game.bring_urn(seed)
-  pour(edit game)
+  draw_all(edit game)
   expect game.urn_number() == 2 and game.can_guess()
   expect game.can_buy() == (game.rounds[0].habit == guess)
 }
@@ -45,7 +45,7 @@ test "the starting points empty one urn, and only a win buys more" (seed: u64, g
 fn buy(edit game: Game, handfuls: Int) {
   for _ in 0..handfuls {
     game.buy_handful()
-    pour(edit game)
+    draw_all(edit game)
   }
 }
 
@@ -98,7 +98,7 @@ test "a game's balls repeat as often as the habit that its reveal names" {
     var game = game_with_urn(u64(seed))
     while game.can_buy() {
       game.buy_handful()
-      pour(edit game)
+      draw_all(edit game)
     }
 
     game.guess(:fair)

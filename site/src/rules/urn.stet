@@ -49,7 +49,8 @@ pub fn Urn.inside(self) -> [Color] {
   @balls[@drawn..]
 }
 
-pub fn Urn.is_pouring(self) -> Bool { @drawn < @allowed }
+// Whether free or bought balls are still coming out.
+pub fn Urn.is_drawing(self) -> Bool { @drawn < @allowed }
 
 pub fn Urn.has_handful(self) -> Bool { @allowed + terms.handful <= terms.most_balls }
 
@@ -57,7 +58,7 @@ pub fn Urn.spent(self) -> Int { terms.price_of(@allowed) }
 
 // Lets one more ball out, if the player is owed one.
 pub fn Urn.draw(edit self) {
-  if @is_pouring() { @drawn += 1 }
+  if @is_drawing() { @drawn += 1 }
 }
 
 pub fn Urn.allow_handful(edit self) {
@@ -68,7 +69,7 @@ pub fn Urn.allow_handful(edit self) {
 
 // The guess is judged on the balls that came out, and never on those that stayed inside.
 pub fn Urn.open(self, guess: Habit) -> Round {
-  proved require not @is_pouring()
+  proved require not @is_drawing()
   claim result.habit == @secret() and result.balls == @shown() and result.guess == guess
   claim result.poured.is_empty()
 

@@ -14,7 +14,7 @@ text { font: 700 22px var(--font-heading); text-anchor: middle; dominant-baselin
 .broken { opacity: 0; translate: 0 70px; rotate: 25deg; transition: all 0.6s ease-in }
 
 .amphora { transform-origin: 0 200px }
-.pouring { animation: rattle 0.5s linear infinite }
+.drawing { animation: rattle 0.5s linear infinite }
 
 @keyframes rattle {
   25% { rotate: 1.5deg }

@@ -3,7 +3,7 @@ import ../rules/habit { Habit }
 pub const body = "M-30 8C-20 24-20 36-30 46C-64 54-80 72-78 98C-76 134-40 164-18 178C-18 186-28 190-38 192V200H38V192C28 190 18 186 18 178C40 164 76 134 78 98C80 72 64 54 30 46C20 36 20 24 30 8Z"
 
 // The urn, 200 units tall with its mouth at the origin. Its label is sealed until `habit` is known.
-pub view Amphora(habit: Habit?, is_pouring: Bool) {
+pub view Amphora(habit: Habit?, is_drawing: Bool) {
   <linearGradient id="clay">
     <stop offset="0" stop-color="#a94f2a"/>
     <stop offset="0.3" stop-color="#e38a55"/>
@@ -11,7 +11,7 @@ pub view Amphora(habit: Habit?, is_pouring: Bool) {
   </linearGradient>
   <clipPath id="urn-body"><path d={body}/></clipPath>
   <ellipse class="shadow" cy="200" rx="84" ry="8"/>
-  <g class="amphora" class.pouring={is_pouring}>
+  <g class="amphora" class.drawing={is_drawing}>
     <path class="handles" d="M-24 22C-70 4-88 36-62 66M24 22C70 4 88 36 62 66"/>
     <path class="clay" d={body}/>
     <Glaze/>

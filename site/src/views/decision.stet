@@ -24,7 +24,7 @@ pub view Decision(game: Game) {
 
 fn offer_note(game: Game) -> Text {
   urn = game.urn else return ""
-  if urn.is_pouring() { return "Drawing…" }
+  if urn.is_drawing() { return "Drawing…" }
   if not urn.has_handful() { return "The urn is empty. Time to decide." }
   if not game.can_buy() { return "You can’t afford more. Time to decide." }
   "Not sure? {terms.most_balls - urn.allowed} balls are still inside."

@@ -13,7 +13,7 @@ pub view Stage(game: Game) {
     <p class="urn-number">"Urn {game.urn_number()}"</p>
     <svg viewBox="0 -250 500 450" role="img" aria-label={rack.describe(row)}>
       <g transform="translate(250 -220)">
-        <Amphora habit={game.revealed()?.habit} is_pouring={game.is_pouring()}/>
+        <Amphora habit={game.revealed()?.habit} is_drawing={game.is_drawing()}/>
       </g>
       <Rack row={row} columns={10} sockets={terms.most_balls}/>
     </svg>
