@@ -1,6 +1,7 @@
 import test_tabs { css, open_tab, wait }
 
-import ./helpers { expect_counts_match, open_after, open_urn, played, read_rack }
+import ./helpers { expect_counts_match, open_after, open_urn, read_rack }
+import ./rules/helpers as rule_helpers { played }
 
 with test_tabs
 

@@ -1,8 +1,8 @@
 // A saved game may be damaged, or written by a version of the page that this one can't follow.
 import test_tabs { BrowserTab, TabStorageArea, css, wait }
 
-import ./helpers { open_after, open_saved, open_urn, played, read_rack, saved_rows, sealed_game }
-import ./rules/helpers as rule_helpers { solid }
+import ./helpers { open_after, open_saved, open_urn, read_rack, saved_rows, sealed_game }
+import ./rules/helpers as rule_helpers { played, solid }
 
 with test_tabs
 

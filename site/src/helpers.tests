@@ -1,24 +1,10 @@
 // Ways to open the page on a game whose balls are known, and to read the balls back off it.
 import json
-import test_tabs { BrowserTab, TabStorageArea, css, open_tab }
+import test_tabs { BrowserTab, TabStorageArea, css, open_tab, wait }
 
-import ./rules/balls { Color }
 import ./rules/habit { Habit }
 import ./rules/helpers { row }
 import ./rules/round { Round }
-
-pub fn played(letters: Str, habit: Habit, guess: Habit) -> Round {
-  Round { habit, balls: row(letters), guess }
-}
-
-// A round that was guessed after `seen` of these 40 balls, and then poured.
-pub fn poured(letters: Str, seen: Int, habit: Habit, guess: Habit) -> Round {
-  Round { habit, balls: row(letters)[..seen], guess, poured: row(letters)[seen..] }
-}
-
-pub fn spell(balls: [Color]) -> Text {
-  balls.map(color => if color == :gold { "G" } else { "B" }).join("")
-}
 
 // A test can't reach the :unsent area until the page is open.
 pub fn open_saved(text: Str, area: TabStorageArea = :unsent) -> BrowserTab {
@@ -51,6 +37,30 @@ pub fn open_urn(habit: Habit, letters: Str, rounds: List<Round> = []) -> Browser
 // Opens the page on the reveal of the last of these rounds.
 pub fn open_after(rounds: List<Round>) -> BrowserTab {
   open_saved(json.fill(`{"rounds": ?, "points": ?}`, rounds, points_after(rounds)))
+}
+
+// Buys until `seen` of these balls are out, and guesses. Then it waits until the chart can be
+// dragged.
+pub fn guess_after(seen: Int, letters: Str, habit: Habit, guess: Habit) -> BrowserTab {
+  tab = open_urn(habit, letters)
+  wait(3s)
+  for _ in 10..seen by 5 {
+    tab.press("m")
+    wait(2s)
+  }
+
+  expect read_rack(tab, ".stage") == letters[..seen]
+  tab.click(guess.title)
+  wait(600ms)
+  tab
+}
+
+// Opens the mirror on these rounds. Its reading and its map come only with a pick.
+pub fn open_mirror(rounds: List<Round>, picks: Bool = false) -> BrowserTab {
+  tab = open_after(rounds)
+  tab.click("Mirror")
+  if picks { tab.click("A is the fair one") }
+  tab
 }
 
 // Saved rows, of which `finished` has the oldest first.
@@ -105,6 +115,14 @@ pub fn run_lengths(letters: Str) -> List<Int> {
   spaced.words().list().map(run => Int(run.size))
 }
 
+// A row as a screen reader should say it, such as "3 gold, 1 blue".
+pub fn spoken(letters: Str) -> Text {
+  if letters.is_empty() { return "No balls yet" }
+  colors = if letters[0] == 'G' { ["gold", "blue"] } else { ["blue", "gold"] }
+  lengths = run_lengths(letters)
+  List.filled_by(lengths.size, i => "{lengths[i]} {colors[i % 2]}").join(", ")
+}
+
 // Checks that a rack shows these balls, with a link at each repeat, each run's length on its last
 // ball, and the same runs in its name for a screen reader.
 pub fn expect_rack(tab: BrowserTab, scope: Str, letters: Str, columns: Int = 10) {
@@ -113,10 +131,9 @@ pub fn expect_rack(tab: BrowserTab, scope: Str, letters: Str, columns: Int = 10)
   expect tab.texts(css("{scope} .run-length")) == lengths.filter(n => n > 1).map(n => "{n}")
   expect tab.count(css("{scope} .repeat")) == letters.size - lengths.size
 
-  var end = 0, spoken = List<Text>()
+  var end = 0
   for length in lengths {
     color = if letters[end] == 'G' { "gold" } else { "blue" }
-    spoken.push("{length} {color}")
     end += length
     if length == 1 { continue }
 
@@ -129,8 +146,7 @@ pub fn expect_rack(tab: BrowserTab, scope: Str, letters: Str, columns: Int = 10)
     }
   }
 
-  label = if spoken.is_empty() { "No balls yet" } else { spoken.join(", ") }
-  expect tab.count(css("{scope} svg[aria-label='{label}']")) == 1
+  expect tab.count(css("{scope} svg[aria-label='{spoken(letters)}']")) == 1
 }
 
 // Checks a rack, and the tally under it, against its own balls.
@@ -163,7 +179,12 @@ pub fn read_rings(tab: BrowserTab, scope: Str) -> List<Int> {
   })
 
   expect tab.count(css("{scope} .ring")) == ringed.size
-  spoken = ringed.map(number => "{number}").join(", ")
-  expect tab.texts(css("{scope} .called")) == ["Balls with a ring: {spoken}."]
+  listed = ringed.map(number => "{number}").join(", ")
+  expect tab.texts(css("{scope} .called")) == ["Balls with a ring: {listed}."]
   ringed
 }
+
+// The odds above the chart, as in "Odds after 10 balls 57% 40% 2%".
+pub fn odds(tab: BrowserTab) -> Text { tab.texts(css(".odds .muted, .odds strong")).join(" ") }
+
+pub fn chart_labels(tab: BrowserTab) -> List<Text> { tab.texts(css(".plot text:not(.level)")) }

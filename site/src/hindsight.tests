@@ -1,8 +1,9 @@
 // Wherever a poured urn is shown, it's clear which balls were out at the guess.
-import test_tabs { BoundingBox, BrowserTab, css, wait }
+import test_tabs { BoundingBox, BrowserTab, css }
 
-import ./helpers { open_after, open_urn, played, poured, read_rack }
+import ./helpers { chart_labels, guess_after, odds, open_after, read_rack }
 import ./rules/habit { Habit }
+import ./rules/helpers as rule_helpers { played, poured }
 import ./wording { explanation }
 
 with test_tabs
@@ -10,17 +11,9 @@ with test_tabs
 // The first 15 balls say fair, and all 40 say streaky.
 const turncoat = "GBGGBBGBBG" + "GGGGGGGGBB" + "BBBBBBBGGG" + "GGGGGBBBBB"
 
-fn guess_after_15_and_pour() -> BrowserTab {
-  tab = open_urn(:streaky, turncoat)
-  wait(3s)
-  tab.press("m")
-  wait(2s)
-  for label in ["Streaky", "Pour the rest"] { tab.click(label) }
-  tab
-}
-
 test "a poured urn's verdict and chart say when I guessed, on Play and in the replay" {
-  tab = guess_after_15_and_pour()
+  tab = guess_after(15, turncoat, :streaky, :streaky)
+  tab.click("Pour the rest")
   if each(false, true) {
     for label in ["Review", "Replay urn 1"] { tab.click(label) }
   }
@@ -31,15 +24,15 @@ test "a poured urn's verdict and chart say when I guessed, on Play and in the re
     "At your guess, after 15 balls, the balls favored fair at 69%, and left streaky at 28%. "
       + "You got away with it this time.",
   ]
-  expect tab.texts(css(".odds .muted, .odds strong"))
-    == ["Odds after 40 balls", ">99%", "<1%", "<1%"]
-  expect tab.texts(css(".plot text:not(.level)")) == ["bought", "your guess", "poured"]
+  expect odds(tab) == "Odds after 40 balls >99% <1% <1%"
+  expect chart_labels(tab) == ["bought", "your guess", "poured"]
   expect tab.count(css(".guessed[x1='37.5%'], .guess-label[x='37.5%']")) == 2
 }
 
 test "Review's table says which balls were poured, and shows their runs on a phone" {
   set_time_limit(120s)
-  tab = guess_after_15_and_pour()
+  tab = guess_after(15, turncoat, :streaky, :streaky)
+  tab.click("Pour the rest")
   tab.resize(390, 844)
   tab.click("Review")
   expect tab.texts(css("tbody .run-length")) == ["2", "2", "2", "9", "9", "8", "5"]
@@ -69,7 +62,7 @@ test "the table's shelves and trays follow the window across 1,168 px, and back"
 test "an urn that was bought to its end has nothing marked as poured" {
   tab = open_after([played(turncoat, :streaky, :streaky)])
   expect tab.texts(css(".verdict p")) == ["You backed the favorite, streaky at >99%. Well read."]
-  expect tab.texts(css(".plot text:not(.level)")) == ["bought"]
+  expect chart_labels(tab) == ["bought"]
   tab.click("Review")
   expect tab.count(css("tbody .ball")) == 40 and tab.count(css(".tray, .pour-note")) == 0
 }

@@ -1,7 +1,8 @@
 // Wherever a verdict is shown, its look goes by the judgment and not by the luck.
 import test_tabs { BrowserTab, css }
 
-import ./helpers { open_after, played }
+import ./helpers { open_after }
+import ./rules/helpers as rule_helpers { played }
 import ./rules/round { Round }
 import ./views/mantel
 

@@ -2,18 +2,13 @@
 import random
 import test_tabs { BoundingBox, BrowserTab, css }
 
-import ./helpers { open_after, played }
+import ./helpers { open_mirror }
 import ./rules/dice
 import ./rules/habit { Habit }
+import ./rules/helpers as rule_helpers { played, repeating }
 import ./rules/round { Round }
 
 with test_tabs
-
-fn open_map(rounds: List<Round>) -> BrowserTab {
-  tab = open_after(rounds)
-  for label in ["Mirror", "A is the fair one"] { tab.click(label) }
-  tab
-}
 
 fn boxes(tab: BrowserTab, selector: Str) -> List<BoundingBox> {
   target = css(".guess-map {selector}")
@@ -49,9 +44,10 @@ fn is_clear(box: BoundingBox, area: BoundingBox, everything: [BoundingBox]) -> B
 
 test "an urn at 58% doesn't hide the count of those at 56%" {
   set_time_limit(120s)
-  tab = open_map(
+  tab = open_mirror(
     [played("GGGBBGGGBBGBBGGBBBGG", :fair, :fair)]
-      + List.filled(9, played("GGGBBGGBBG", :fair, :fair))
+      + List.filled(9, played("GGGBBGGBBG", :fair, :fair)),
+    picks: true,
   )
   for width in [1280, 320] {
     tab.resize(width, 900)
@@ -61,11 +57,12 @@ test "an urn at 58% doesn't hide the count of those at 56%" {
 
 test "two urns at 79% are two dots on a phone, each in its own color" {
   set_time_limit(120s)
-  tab = open_map(
+  tab = open_mirror(
     [
       played("GGGGGBBBBGGGGBBBBGGG", :fair, :streaky),
       played("GGGGGBBBBGGGGBBBBGGGGBBBB", :streaky, :streaky),
-    ] + List.filled(8, played("GBGBGBGBGB", :choppy, :choppy))
+    ] + List.filled(8, played("GBGBGBGBGB", :choppy, :choppy)),
+    picks: true,
   )
   tab.resize(390, 844)
   expect count_by_eye(tab) == [2, 0, 8]
@@ -74,9 +71,10 @@ test "two urns at 79% are two dots on a phone, each in its own color" {
 
 test "two full stacks side by side each have five dots and a count of their own" {
   set_time_limit(120s)
-  tab = open_map(
+  tab = open_mirror(
     List.filled(7, played("GGBBGGBBGB", :choppy, :fair))
-      + List.filled(7, played("GGGBBGGBBG", :streaky, :fair))
+      + List.filled(7, played("GGGBBGGBBG", :streaky, :fair)),
+    picks: true,
   )
   expect count_by_eye(tab) == [0, 14, 0]
   for (habit, x) in [(Habit.choppy, "44.4%"), (Habit.streaky, "55.6%")] {
@@ -86,7 +84,7 @@ test "two full stacks side by side each have five dots and a count of their own"
 }
 
 fn expect_all_counted(rounds: List<Round>) {
-  tab = open_map(rounds)
+  tab = open_mirror(rounds, picks: true)
   for width in [320, 390, 600, 860, 1280] {
     tab.resize(width, 900)
     expect count_by_eye(tab) == Habit.all.map(guess => rounds.count(round => round.guess == guess))
@@ -103,9 +101,6 @@ test "in any game and at any width, each lane adds up to the urns with that gues
     Round { habit: truth, balls, guess: if rng.below(4) == 0 { :fair } else { truth } }
   }))
 }
-
-// A row of `size` balls that has this many repeats.
-fn repeating(count: Int, size: Int) -> Text { ("G".repeat(count) + "GB".repeat(20))[..size] }
 
 test "so it does with every rate that an urn can have, and with large crowds side by side" {
   set_time_limit(120s)

@@ -1,11 +1,12 @@
 // Generated rounds are played on the page, and checked against a plain model that uses none of the
 // page's rules.
 import random
-import test_tabs { css, wait }
+import test_tabs { css }
 
-import ./helpers { expect_counts_match, expect_rack, open_urn, read_rack, run_lengths, spell }
+import ./helpers { expect_counts_match, expect_rack, guess_after, read_rack, run_lengths, spoken }
 import ./rules/dice
 import ./rules/habit { Habit }
+import ./rules/helpers as rule_helpers { spell }
 
 with test_tabs
 
@@ -24,26 +25,12 @@ fn verdict_on(letters: Str, truth: Habit, guess: Habit) -> Str {
   }
 }
 
-fn spoken(letters: Str) -> Text {
-  colors = if letters[0] == 'G' { ["gold", "blue"] } else { ["blue", "gold"] }
-  lengths = run_lengths(letters)
-  List.filled_by(lengths.size, i => "{lengths[i]} {colors[i % 2]}").join(", ")
-}
-
-fn play_round(inside: Str, truth: Habit, handfuls: Int, guess: Habit) {
-  tab = open_urn(truth, inside)
-  wait(3s)
-  for _ in 0..handfuls {
-    tab.press("m")
-    wait(2s)
-  }
-
+fn expect_agreement(inside: Str, truth: Habit, handfuls: Int, guess: Habit) {
   seen = inside.first_bytes(10 + 5 * handfuls)
   verdict = verdict_on(seen, truth, guess)
   points = 30 - 5 * handfuls + (if guess == truth { 100 } else { 0 })
-  expect read_rack(tab, ".stage") == seen
 
-  tab.click(guess.title)
+  tab = guess_after(seen.size, inside, truth, guess)
   expect tab.texts(css(".purse, h2, h3")) == ["{points} points", "It was {truth.name}", verdict]
   expect read_rack(tab, ".stage") == seen
   expect_counts_match(tab, ".stage")
@@ -77,10 +64,10 @@ test "a round agrees with the model" (
   set_time_limit(120s)
   var rng = random.new(seed)
   inside = filler.draw(dice.roll(40, edit rng))
-  play_round(spell(inside), truth, handfuls, guess)
+  expect_agreement(spell(inside), truth, handfuls, guess)
 }
 
 test "so do the longest run and the longest stripe" {
   (inside, truth) = each(("B".repeat(40), Habit.streaky), ("GB".repeat(20), Habit.choppy))
-  play_round(inside, truth, 6, :streaky)
+  expect_agreement(inside, truth, 6, :streaky)
 }

@@ -1,7 +1,8 @@
 import test_tabs { css, open_tab, role, wait }
 
-import ./helpers { expect_counts_match, open_saved, open_urn, played, read_rack, sealed_game }
+import ./helpers { expect_counts_match, open_saved, open_urn, read_rack, sealed_game }
 import ./rules/habit { Habit }
+import ./rules/helpers as rule_helpers { played }
 
 with test_tabs
 

@@ -2,10 +2,11 @@
 import test_tabs { BrowserTab, css, open_tab, wait }
 
 import ./helpers {
-  expect_counts_match, expect_rack, open_after, open_saved, open_urn, played, poured, read_rack,
-  sealed_game,
+  chart_labels, expect_counts_match, expect_rack, guess_after, odds, open_after, open_saved,
+  read_rack, sealed_game,
 }
 import ./rules/habit { Habit }
+import ./rules/helpers as rule_helpers { played, poured }
 
 with test_tabs
 
@@ -15,27 +16,9 @@ const choppy_urn = "GBGBGBGGBB" + "BGBGBGGBGB" + "GGBBGBBGBB" + "GBGBGBBGGG"
 
 const pour = "Pour the rest"
 
-// This waits until the chart can be dragged.
-fn guess_after(seen: Int, letters: Str, habit: Habit, guess: Habit) -> BrowserTab {
-  tab = open_urn(habit, letters)
-  wait(3s)
-  for _ in 10..seen by 5 {
-    tab.press("m")
-    wait(2s)
-  }
-
-  tab.click(guess.title)
-  wait(600ms)
-  tab
-}
-
 fn open_streaky_reveal() -> BrowserTab { guess_after(10, streaky_urn, :streaky, :streaky) }
 
 fn tally(tab: BrowserTab) -> Text { tab.texts(css(".tally dd")).join(" ") }
-
-fn odds(tab: BrowserTab) -> Text { tab.texts(css(".odds .muted, .odds strong")).join(" ") }
-
-fn chart_labels(tab: BrowserTab) -> List<Text> { tab.texts(css(".plot text:not(.level)")) }
 
 test "a poured urn shows all 40 balls on Play, in the table and in its replay" {
   tab = open_after([poured(streaky_urn, 10, :streaky, :streaky)])

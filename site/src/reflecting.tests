@@ -2,21 +2,16 @@ import random
 import test_tabs { BrowserTab, css, open_tab, wait }
 
 import ./helpers {
-  expect_bars, expect_counts_match, open_after, key_in, open_urn, played, read_rack, saved_rows,
+  expect_bars, expect_counts_match, key_in, open_after, open_mirror, open_urn, read_rack,
+  run_lengths, saved_rows,
 }
 import ./rules/dice
 import ./rules/habit { Habit }
-import ./rules/helpers as rule_helpers { failing, paired, passing, solid }
+import ./rules/helpers as rule_helpers { failing, paired, passing, played, solid }
 import ./rules/round { Round }
 import ./views/mantel
 
 with test_tabs
-
-fn open_mirror(rounds: List<Round>) -> BrowserTab {
-  tab = open_after(rounds)
-  tab.click("Mirror")
-  tab
-}
 
 // This player calls three repeats in nine fair, and five in nine streaky.
 fn wary_of_streaks() -> List<Round> {
@@ -98,8 +93,7 @@ test "no move in another tab changes any part of a deal, and the next deal learn
 }
 
 test "the map places each urn by its repeat rate and guess, in the color of its habit" {
-  tab = open_mirror(wary_of_streaks())
-  tab.click("A is the fair one")
+  tab = open_mirror(wary_of_streaks(), picks: true)
   expect tab.is_visible("To you, fair repeats 33% of the time")
   expect tab.has_text(css(".reading"), "Your rate comes from the 6 urns you called fair.")
   expect tab.has_text(css(".reading"), "streakier than you expect. Most people lean your way.")
@@ -112,8 +106,7 @@ test "the map places each urn by its repeat rate and guess, in the color of its 
 }
 
 test "a sixth urn with the same rate and guess doesn't hide the first" {
-  tab = open_mirror(wary_of_streaks())
-  tab.click("A is the fair one")
+  tab = open_mirror(wary_of_streaks(), picks: true)
   lane = tab.attribute(css(".lane", text: "fair"), "y") else ""
   expect tab.count(css(".guess-map circle[cy='{lane}']")) == 1
 }
@@ -151,8 +144,7 @@ test "every urn can be counted on the map, however long the game" {
     Round { habit: truth, balls, guess: Habit.all[rng.below(3)] }
   })
 
-  tab = open_mirror(rounds)
-  tab.click("A is the fair one")
+  tab = open_mirror(rounds, picks: true)
   for guess in Habit.all {
     expect urns_in_lane(tab, guess) == rounds.count(round => round.guess == guess)
   }
@@ -160,8 +152,7 @@ test "every urn can be counted on the map, however long the game" {
 
 test "the mirror goes on learning after the tenth urn" {
   // The urns that were called fair have 26 repeats in 63 pairs.
-  tab = open_mirror(wary_of_streaks() + [played("GGGGGBBBBB", :fair, :fair)])
-  tab.click("A is the fair one")
+  tab = open_mirror(wary_of_streaks() + [played("GGGGGBBBBB", :fair, :fair)], picks: true)
   expect tab.has_text(css("main"), "Your idea of fair made 41 repeats,")
   expect tab.is_visible("To you, fair repeats 41% of the time")
 }
@@ -178,9 +169,9 @@ test "someone who always backed the favorite isn't told that they misjudge chanc
   (letters, rate) = each(("GGBBGGBBGB", "44%"), ("GGGBBGGBBG", "56%"))
   tab = open_mirror(
     List.filled(3, played(letters, :fair, :fair))
-      + List.filled(7, played("GGGGGBBBBB", :streaky, :streaky))
+      + List.filled(7, played("GGGGGBBBBB", :streaky, :streaky)),
+    picks: true,
   )
-  tab.click("A is the fair one")
   expect tab.is_visible("To you, fair repeats {rate} of the time")
   expect not tab.has_text(css(".reading"), "Most people lean")
   expect tab.has_text(css(".reading"), "it may just be the luck of the urns")
@@ -189,9 +180,9 @@ test "someone who always backed the favorite isn't told that they misjudge chanc
 test "someone whose fair urns repeated half the time is told that they're close" {
   tab = open_mirror(
     List.filled(7, played("GGBBGGBBGB", :choppy, :fair))
-      + List.filled(7, played("GGGBBGGBBG", :streaky, :fair))
+      + List.filled(7, played("GGGBBGGBBG", :streaky, :fair)),
+    picks: true,
   )
-  tab.click("A is the fair one")
   expect tab.texts(css(".reading > *")) == [
     "To you, fair repeats 50% of the time",
     "A fair urn repeats 50% of the time, so you’re close. "
@@ -216,7 +207,7 @@ fn expect_reflection(tab: BrowserTab, rate: Str, repeats: Int, rows: Str, lean: 
   for label in ["Play", "Mirror", "A is the fair one"] { tab.click(label) }
   yours = ".candidate:nth-child({if tab.is_visible("A: Truly fair") { 2 } else { 1 }})"
   letters = read_rack(tab, yours, columns: 20)
-  expect letters.size - helpers.run_lengths(letters).size == repeats
+  expect letters.size - run_lengths(letters).size == repeats
   expect not [failing, paired, passing, solid].has(letters)
   expect tab.texts(css(".reading > *")) == [
     "To you, fair repeats {rate} of the time",

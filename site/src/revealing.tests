@@ -1,6 +1,7 @@
 import test_tabs { BrowserTab, css, wait }
 
-import ./helpers { open_after, open_urn, played, read_rack }
+import ./helpers { open_after, open_urn, read_rack }
+import ./rules/helpers as rule_helpers { played }
 
 with test_tabs
 

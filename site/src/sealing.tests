@@ -2,10 +2,11 @@
 import json
 import test_tabs { BrowserTab, css, wait }
 
-import ./helpers { open_after, open_urn, played, sealed_game, spell }
+import ./helpers { open_after, open_urn, sealed_game }
 import ./rules/balls { Color }
 import ./rules/game { Game }
 import ./rules/habit { Habit }
+import ./rules/helpers as rule_helpers { played, spell }
 import ./views/stage { Stage }
 
 // A tab can't list an element's attributes, so these are asked for by name. Reading `style` takes

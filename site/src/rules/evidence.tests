@@ -1,4 +1,4 @@
-import ./helpers { row }
+import ./helpers { repeating, row }
 
 test "three repeats and a switch weigh 27 to 16 to 3" {
   balls = row("GGGBB")
@@ -36,7 +36,7 @@ test "the most lopsided rows can be weighed" {
 test "no verdict is at odds with the percentages that are shown beside it" {
   for size in 10..=40 by 5 {
     for repeats in 0..size {
-      balls = row(("G".repeat(repeats) + "GB".repeat(20)).first_bytes(size))
+      balls = row(repeating(repeats, size))
       expect (Habit.all.sum(guess => probability(guess, balls)) - 1.0).abs() < 1e-9
       for guess in Habit.all {
         odds = probability(guess, balls)

@@ -9,11 +9,17 @@ fn game_with_urn(seed: u64) -> Game {
   game
 }
 
+fn buy(edit game: Game, handfuls: Int) {
+  for _ in 0..handfuls {
+    game.buy_handful()
+    draw_all(edit game)
+  }
+}
+
 test "a handful is added after the balls that were already out" (seed: u64) {
   var game = game_with_urn(seed)
   free = game.shown()
-  game.buy_handful()
-  draw_all(edit game)
+  buy(edit game, 1)
   expect (free.size, game.shown().size, game.points) == (10, 15, 25)
   expect game.shown()[..10] == free
 }
@@ -28,11 +34,7 @@ test "nothing can be bought or guessed while balls are coming out" {
 
 test "the starting points empty one urn, and only a win buys more" (seed: u64, guess: Habit) {
   var game = game_with_urn(seed)
-  for _ in 0..7 {
-    game.buy_handful()
-    draw_all(edit game)
-  }
-
+  buy(edit game, 7)
   expect (game.shown().size, game.points) == (40, 0)
 
   game.guess(guess)
@@ -40,13 +42,6 @@ test "the starting points empty one urn, and only a win buys more" (seed: u64, g
   draw_all(edit game)
   expect game.urn_number() == 2 and game.can_guess()
   expect game.can_buy() == (game.rounds[0].habit == guess)
-}
-
-fn buy(edit game: Game, handfuls: Int) {
-  for _ in 0..handfuls {
-    game.buy_handful()
-    draw_all(edit game)
-  }
 }
 
 test "pouring shows for free what buying would have" (seed: u64, guess: Habit) {
@@ -96,11 +91,7 @@ test "the three habits come up equally often" {
 test "a game's balls repeat as often as the habit that its reveal names" {
   rounds = List.filled_by(900, seed => {
     var game = game_with_urn(u64(seed))
-    while game.can_buy() {
-      game.buy_handful()
-      draw_all(edit game)
-    }
-
+    buy(edit game, 6)
     game.guess(:fair)
     game.rounds[0]
   })

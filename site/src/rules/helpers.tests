@@ -1,8 +1,27 @@
+// Rows and rounds whose balls are known, for the tests of the rules and of the page.
 import ./balls { Color }
+import ./habit { Habit }
+import ./round { Round }
 
 // Reads a row such as "GGB", where G is a gold ball and B is a blue one.
 pub fn row(letters: Str) -> List<Color> {
   letters.bytes.map(letter => if letter == 'G' { Color.gold } else { Color.blue })
+}
+
+pub fn spell(balls: [Color]) -> Text {
+  balls.map(color => if color == :gold { "G" } else { "B" }).join("")
+}
+
+// A row of `size` balls that has this many repeats.
+pub fn repeating(count: Int, size: Int) -> Text { ("G".repeat(count) + "GB".repeat(20))[..size] }
+
+pub fn played(letters: Str, habit: Habit, guess: Habit) -> Round {
+  Round { habit, balls: row(letters), guess }
+}
+
+// A round that was guessed after `seen` of these 40 balls, and then poured.
+pub fn poured(letters: Str, seen: Int, habit: Habit, guess: Habit) -> Round {
+  Round { habit, balls: row(letters)[..seen], guess, poured: row(letters)[seen..] }
 }
 
 // This row is just inside three limits, with 40 repeats, a longest run of 5 and 59 right bets.

@@ -1,8 +1,8 @@
-import ./helpers { row }
+import ./helpers { played }
 
 // These ten balls have eight repeats, so the evidence says streaky.
 fn verdict_on(guess: Habit, habit: Habit) -> Verdict {
-  Round { habit, balls: row("GGGGGBBBBB"), guess }.verdict()
+  played("GGGGGBBBBB", habit, guess).verdict()
 }
 
 test "the same guess is right or unlucky, by what the urn was" {

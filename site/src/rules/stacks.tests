@@ -1,8 +1,4 @@
-import ./helpers { row }
-
-fn called_fair(letters: Str, habit: Habit = :fair) -> Round {
-  Round { habit, balls: row(letters), guess: :fair }
-}
+import ./helpers { played }
 
 test "an urn goes to the nearest ninth, and a half goes up" {
   (letters, ninths) = each(
@@ -13,12 +9,12 @@ test "an urn goes to the nearest ninth, and a half goes up" {
     ("GGGGGBBBBGGGGBBBBGGG", 7),  // 79%
     ("G".repeat(40), 9),
   )
-  expect place(called_fair(letters)) == ninths
+  expect place(played(letters, :fair, :fair)) == ninths
 }
 
 test "a stack has dots for its latest five urns, and counts the rest" {
   habits: List<Habit> = [:choppy, :choppy, :fair, :streaky, :fair, :fair, :streaky]
-  rounds = habits.map(habit => called_fair("GGBBGGBBGB", habit: habit))
+  rounds = habits.map(habit => played("GGBBGGBBGB", habit, :fair))
   expect lane(rounds, :fair)[4]
     == Stack { dots: [:streaky, :fair, :fair, :streaky, :fair], more: 2 }
   expect lane(rounds, :choppy).all(stack => stack == Stack {})
