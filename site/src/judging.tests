@@ -2,7 +2,7 @@
 import test_tabs { BrowserTab, css }
 
 import ./helpers { open_after }
-import ./rules/helpers as rule_helpers { played }
+import ./rules/helpers as rule_helpers { played, wary_of_streaks }
 import ./rules/round { Round }
 import ./views/mantel
 
@@ -65,6 +65,13 @@ test "the mantel colors each urn by its judgment, and marks it by its luck" {
     expect tab.count(css("{urn} .opened.sensible")) == if index < 2 { 1 } else { 0 }
     expect tab.attribute(css("{urn} .mark"), "d") == mark
   }
+}
+
+test "the mantel holds the latest ten urns" {
+  tab = open_after(wary_of_streaks() + [played("GGGGGBBBBB", :fair, :streaky)])
+  expect tab.name_of(css(".mantel svg:first-child")) == "Urn 2: Against the evidence, and wrong"
+  expect tab.name_of(css(".mantel svg:last-child")) == "Urn 11: Sensible, but unlucky"
+  expect tab.count(css(".mantel .sensible")) == 1
 }
 
 test "the losing side of a toss-up looks sensible, though it wasn't the favorite" {

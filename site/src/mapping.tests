@@ -1,30 +1,49 @@
-// Every urn can be counted on the mirror's map. These tests go by where things land on the screen.
+// The mirror's map: where each urn goes, and that every one can be counted.
 import random
 import test_tabs { BoundingBox, BrowserTab, css }
 
 import ./helpers { open_mirror }
 import ./rules/dice
 import ./rules/habit { Habit }
-import ./rules/helpers as rule_helpers { played, repeating }
+import ./rules/helpers as rule_helpers { played, repeating, wary_of_streaks }
 import ./rules/round { Round }
 
 with test_tabs
+
+test "the map places each urn by its repeat rate and guess, in the color of its habit" {
+  tab = open_mirror(wary_of_streaks(), picks: true)
+  expect tab.attribute(css(".yours"), "x1") == "33%"
+  expect tab.count(css(".guess-map circle.choppy[cx='33.3%']")) == 5
+  expect tab.texts(css(".guess-map .more[x^='33.3']")) == ["+1"]
+  expect tab.count(css(".guess-map circle.fair[cx='55.6%']")) == 4
+  lane = tab.attribute(css(".lane", text: "streaky"), "y") else ""
+  expect tab.count(css(".guess-map circle.fair[cy='{lane}']")) == 1
+}
+
+test "a sixth urn with the same rate and guess doesn't hide the first" {
+  tab = open_mirror(wary_of_streaks(), picks: true)
+  lane = tab.attribute(css(".lane", text: "fair"), "y") else ""
+  expect tab.count(css(".guess-map circle[cy='{lane}']")) == 1
+}
 
 fn boxes(tab: BrowserTab, selector: Str) -> List<BoundingBox> {
   target = css(".guess-map {selector}")
   if tab.count(target) == 0 { [] } else { tab.bounding_boxes(target) }
 }
 
-// How many urns someone could count in each lane. A dot or a count is left out if it touches
-// another or a label, or if it isn't wholly in its lane and on the panel.
+// How many urns someone could count in the lane beside each habit's name. A dot or a count is left
+// out if it touches another or a label, or if it isn't wholly in its lane and on the panel.
 fn count_by_eye(tab: BrowserTab) -> List<Int> {
   (dots, counts) = (boxes(tab, "circle"), boxes(tab, ".more"))
   numbers = tab.texts(css(".more")).map(text => text.to_int() else panic("a count is a number"))
   everything = dots + boxes(tab, "text")
   panel = tab.bounding_box(css(".guess-map"))
+  lanes = boxes(tab, "rect").map(lane => BoundingBox { ..lane, x: panel.x, width: panel.width })
+  expect lanes.size == 3
 
-  boxes(tab, "rect").map(lane => {
-    area = BoundingBox { ..lane, x: panel.x, width: panel.width }
+  Habit.all.map(guess => {
+    name = tab.bounding_box(css(".lane", text: guess.name))
+    area = lanes.first_where(lane => lane.overlaps(name)) else panic("each name has a lane")
     var total = dots.count(dot => dot.width >= 10.0 and is_clear(dot, area, everything))
     for i, count in counts {
       if count.height >= 10.0 and is_clear(count, area, everything) { total += numbers[i] }
@@ -102,7 +121,17 @@ test "in any game and at any width, each lane adds up to the urns with that gues
   }))
 }
 
-test "so it does with every rate that an urn can have, and with large crowds side by side" {
+test "so it does when the guesses are at random, however long the game" {
+  set_time_limit(120s)
+  var rng = random.new(1)
+  expect_all_counted(List.filled_by(each(10, 60, 200), i => {
+    truth = Habit.all[rng.below(3)]
+    balls = truth.draw(dice.roll(if i % 10 == 0 { 15 } else { 10 }, edit rng))
+    Round { habit: truth, balls, guess: Habit.all[rng.below(3)] }
+  }))
+}
+
+test "and with every rate that an urn can have, and with large crowds side by side" {
   set_time_limit(120s)
   var rounds = List<Round>()
   for size in 10..=40 by 5 {

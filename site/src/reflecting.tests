@@ -1,23 +1,14 @@
-import random
+// The mirror: its pair of rows, what it reads from guesses and from rows, and when it opens.
 import test_tabs { BrowserTab, css, open_tab, wait }
 
 import ./helpers {
   expect_bars, expect_counts_match, key_in, open_after, open_mirror, open_urn, read_rack,
   run_lengths, saved_rows,
 }
-import ./rules/dice
-import ./rules/habit { Habit }
-import ./rules/helpers as rule_helpers { failing, paired, passing, played, solid }
+import ./rules/helpers as rule_helpers { failing, paired, passing, played, solid, wary_of_streaks }
 import ./rules/round { Round }
-import ./views/mantel
 
 with test_tabs
-
-// This player calls three repeats in nine fair, and five in nine streaky.
-fn wary_of_streaks() -> List<Round> {
-  List.filled(6, played("GGBBGGBGBG", :choppy, :fair))
-    + List.filled(4, played("GGGBBBGGBG", :fair, :streaky))
-}
 
 test "the mirror waits for ten urns" {
   tab = open_mirror(wary_of_streaks()[..9])
@@ -92,62 +83,11 @@ test "no move in another tab changes any part of a deal, and the next deal learn
   expect tab.has_text(css("main"), "Your idea of fair made 41 repeats,")
 }
 
-test "the map places each urn by its repeat rate and guess, in the color of its habit" {
+test "after a pick, the mirror gives the rate of the urns that were called fair, and its lean" {
   tab = open_mirror(wary_of_streaks(), picks: true)
   expect tab.is_visible("To you, fair repeats 33% of the time")
   expect tab.has_text(css(".reading"), "Your rate comes from the 6 urns you called fair.")
   expect tab.has_text(css(".reading"), "streakier than you expect. Most people lean your way.")
-  expect tab.attribute(css(".yours"), "x1") == "33%"
-  expect tab.count(css(".guess-map circle.choppy[cx='33.3%']")) == 5
-  expect tab.texts(css(".guess-map .more[x^='33.3']")) == ["+1"]
-  expect tab.count(css(".guess-map circle.fair[cx='55.6%']")) == 4
-  lane = tab.attribute(css(".lane", text: "streaky"), "y") else ""
-  expect tab.count(css(".guess-map circle.fair[cy='{lane}']")) == 1
-}
-
-test "a sixth urn with the same rate and guess doesn't hide the first" {
-  tab = open_mirror(wary_of_streaks(), picks: true)
-  lane = tab.attribute(css(".lane", text: "fair"), "y") else ""
-  expect tab.count(css(".guess-map circle[cy='{lane}']")) == 1
-}
-
-// How many urns someone could count in a lane: one for each place with a dot, and any that a label
-// such as "+3" adds.
-fn urns_in_lane(tab: BrowserTab, guess: Habit) -> Int {
-  middle = height_of(tab, css(".lane", text: guess.name), "y")
-  var places = Set<(Text?, Int)>(), added = 0
-  for i in 1..=tab.count(css(".guess-map svg > *")) {
-    child = ":nth-child({i})"
-    (dot, label) = (css(".guess-map circle{child}"), css(".guess-map .more{child}"))
-    if tab.count(dot) == 1 and (height_of(tab, dot, "cy") - middle).abs() < 50 {
-      places.add((tab.attribute(dot, "cx"), height_of(tab, dot, "cy")))
-    }
-
-    if tab.count(label) == 1 and (height_of(tab, label, "y") - middle).abs() < 50 {
-      added += tab.texts(label)[0].to_int() else panic("a label is a number")
-    }
-  }
-
-  places.size + added
-}
-
-fn height_of(tab: BrowserTab, target: Str, attribute: Str) -> Int {
-  tab.attribute(target, attribute)?.to_int() else panic("a height is a number")
-}
-
-test "every urn can be counted on the map, however long the game" {
-  set_time_limit(120s)
-  var rng = random.new(1)
-  rounds = List.filled_by(each(10, 60, 200), i => {
-    truth = Habit.all[rng.below(3)]
-    balls = truth.draw(dice.roll(if i % 10 == 0 { 15 } else { 10 }, edit rng))
-    Round { habit: truth, balls, guess: Habit.all[rng.below(3)] }
-  })
-
-  tab = open_mirror(rounds, picks: true)
-  for guess in Habit.all {
-    expect urns_in_lane(tab, guess) == rounds.count(round => round.guess == guess)
-  }
 }
 
 test "the mirror goes on learning after the tenth urn" {
@@ -322,17 +262,4 @@ test "each game announces its mirror just once, with or without reloads" {
   }
 
   expect announced_at == [10, 10]
-}
-
-test "the mantel holds the latest ten urns" {
-  tab = open_after(wary_of_streaks() + [played("GGGGGBBBBB", :fair, :streaky)])
-  expect tab.name_of(css(".mantel svg:first-child")) == "Urn 2: Against the evidence, and wrong"
-  expect tab.name_of(css(".mantel svg:last-child")) == "Urn 11: Sensible, but unlucky"
-  expect tab.count(css(".mantel .sensible")) == 1
-}
-
-test "the mantel ticks a lucky guess, and crosses an unlucky one" {
-  tab = open_after([played("GGGGGBBBBB", :fair, :fair), played("GGGGGBBBBB", :fair, :streaky)])
-  expect tab.attribute(css(".mantel svg:nth-child(1) .mark"), "d") == mantel.tick
-  expect tab.attribute(css(".mantel svg:nth-child(2) .mark"), "d") == mantel.cross
 }

@@ -24,6 +24,12 @@ pub fn poured(letters: Str, seen: Int, habit: Habit, guess: Habit) -> Round {
   Round { habit, balls: row(letters)[..seen], guess, poured: row(letters)[seen..] }
 }
 
+// This player calls three repeats in nine fair, and five in nine streaky.
+pub fn wary_of_streaks() -> List<Round> {
+  List.filled(6, played("GGBBGGBGBG", :choppy, :fair))
+    + List.filled(4, played("GGGBBBGGBG", :fair, :streaky))
+}
+
 // This row is just inside three limits, with 40 repeats, a longest run of 5 and 59 right bets.
 pub const passing = "BGBBGGGBBGBBBGBGBGBGBGGGBBGGGGBBGGBGGBBBGBGGBBGGBG"
   + "BGGGBGBBBBBGGGGBBGGGBBGBGBGGBGBGBGBGGGBGBGBGBBGGGG"
