@@ -3,7 +3,7 @@ import json
 import test_tabs { BrowserTab, TabStorageArea, css, open_tab, wait }
 
 import ./rules/habit { Habit }
-import ./rules/helpers { row }
+import ./rules/helpers { row, streaky_urn }
 import ./rules/round { Round }
 
 // A test can't reach the :unsent area until the page is open.
@@ -54,6 +54,8 @@ pub fn guess_after(seen: Int, letters: Str, habit: Habit, guess: Habit) -> Brows
   wait(600ms)
   tab
 }
+
+pub fn open_streaky_reveal() -> BrowserTab { guess_after(10, streaky_urn, :streaky, :streaky) }
 
 // Opens the mirror on these rounds. Its reading and its map come only with a pick.
 pub fn open_mirror(rounds: List<Round>, picks: Bool = false) -> BrowserTab {
@@ -188,3 +190,9 @@ pub fn read_rings(tab: BrowserTab, scope: Str) -> List<Int> {
 pub fn odds(tab: BrowserTab) -> Text { tab.texts(css(".odds .muted, .odds strong")).join(" ") }
 
 pub fn chart_labels(tab: BrowserTab) -> List<Text> { tab.texts(css(".plot text:not(.level)")) }
+
+// Checks the row in progress, and how many balls it still needs.
+pub fn expect_draft(tab: BrowserTab, letters: Str) {
+  expect read_rack(tab, ".board") == letters
+  expect tab.texts(css(".remaining")) == ["{100 - letters.size} balls to go"]
+}

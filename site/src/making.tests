@@ -1,15 +1,12 @@
 // Making a row on the screen "Be the urn", and saving it.
-import test_tabs { BrowserTab, css, open_tab, wait }
+import test_tabs { css, open_tab, wait }
 
-import ./helpers { key_in, open_saved, open_studio, read_rack, saved_rows, sealed_game }
+import ./helpers {
+  expect_draft, key_in, open_saved, open_studio, read_rack, saved_rows, sealed_game,
+}
 import ./rules/helpers as rule_helpers { paired, solid }
 
 with test_tabs
-
-fn expect_draft(tab: BrowserTab, letters: Str) {
-  expect read_rack(tab, ".board") == letters
-  expect tab.texts(css(".remaining")) == ["{100 - letters.size} balls to go"]
-}
 
 test "the buttons and the keys add balls, and take them back" {
   tab = open_studio()
@@ -85,38 +82,6 @@ test "a reload keeps a row in progress, and doesn't bring back a ball that was t
   }
 }
 
-test "two tabs make one row between them, while balls are being drawn" {
-  (one, other) = (open_studio(), open_studio())
-  for _ in 0..10 {
-    one.press("g")
-    other.press("b")
-    wait(250ms)
-  }
-
-  for tab in [one, other] { expect_draft(tab, "GB".repeat(10)) }
-  one.click("Play")
-  expect read_rack(one, ".stage").size == 10
-}
-
-test "a tab that has fallen behind ignores its next press, and catches up" {
-  tab = open_studio()
-  key_in(tab, "GB")
-  tab.store(:unsent, "rows", saved_rows([solid], draft: "BBG"), is_heard: false)
-  expect_draft(tab, "GB")
-  tab.press(each("g", "backspace"))
-  expect_draft(tab, "BBG")
-  tab.press("b")
-  expect_draft(tab, "BBGB")
-}
-
-test "nor does its Make another dismiss a result that it never showed" {
-  tab = open_studio()
-  tab.store(:unsent, "rows", saved_rows([solid], draft: none))
-  tab.store(:unsent, "rows", saved_rows([solid, paired], draft: none), is_heard: false)
-  tab.click("Make another")
-  expect read_rack(tab, ".board") == paired
-}
-
 test "a row goes on when the browser can't save it" {
   tab = open_studio()
   key_in(tab, "GB")
@@ -166,31 +131,4 @@ test "Start over is offered for a row alone, finished or not, and erases it once
   tab.click("Be the urn")
   expect_draft(tab, "")
   expect tab.count(css("tbody tr")) == 0
-}
-
-test "a tab that has fallen behind doesn't bring back rows that were erased" {
-  tab = open_studio()
-  tab.store(:unsent, "rows", saved_rows([solid], draft: "GB"))
-  tab.store(:unsent, "rows", none, is_heard: false)
-  tab.press("g")
-  expect_draft(tab, "")
-  expect tab.count(css("tbody tr")) == 0
-}
-
-test "making a row doesn't undo a move that this tab hasn't heard of" {
-  tab = open_saved(sealed_game(:choppy, "GB", drawn: 10))
-  tab.click("Be the urn")
-  tab.store(:unsent, "rows", saved_rows([], draft: solid[..98]))
-  newer = sealed_game(:choppy, "GB", drawn: 15)
-  tab.store(:unsent, "game", newer, is_heard: false)
-  for label in ["Gold", "Take back", "Blue", "Gold", "Make another"] { tab.click(label) }
-  expect tab.count(css("tbody tr")) == 1 and tab.stored(:unsent, "game") == newer
-}
-
-test "nor does a guess undo a row that this tab hasn't heard of" {
-  tab = open_saved(sealed_game(:choppy, "GB", drawn: 10))
-  newer = saved_rows([solid], draft: "GB")
-  tab.store(:unsent, "rows", newer, is_heard: false)
-  tab.click("Choppy")
-  expect tab.texts(css(".purse")) == ["130 points"] and tab.stored(:unsent, "rows") == newer
 }

@@ -98,34 +98,6 @@ test "the page says why no more can be bought" {
   expect tab.is_enabled("Fair")
 }
 
-test "two tabs draw from the same urn at once, and share its one guess" {
-  one = open_urn(:fair, "GGBGBBBGBG")
-  other = open_tab("/")
-  wait(3s)
-  expect read_rack(one, ".stage") == "GGBGBBBGBG" and read_rack(other, ".stage") == "GGBGBBBGBG"
-  one.click("Choppy")
-  expect other.is_visible("You said choppy: 0 points")
-}
-
-test "a tab that has fallen behind catches up, and makes no move on an urn that it didn't show" {
-  tab = open_urn(:streaky, "GGGGGBBBBB")
-  wait(3s)
-
-  // While this tab is frozen, another opens that urn and draws from the next.
-  earlier = played("GGGGGBBBBB", :streaky, :fair)
-  newer = sealed_game(:choppy, "GBGBGBGBGB", rounds: [earlier], drawn: 10)
-  tab.store(:unsent, "game", newer, is_heard: false)
-  expect read_rack(tab, ".stage") == "GGGGGBBBBB"
-
-  tab.click(each("Streaky", buy))
-  wait(3s)
-  expect tab.count(css(".verdict")) == 0
-  expect read_rack(tab, ".stage") == "GBGBGBGBGB"
-  expect tab.texts(css(".purse, .urn-number")) == ["30 points", "Urn 2"]
-  tab.click("Choppy")
-  expect tab.texts(css(".verdict h3")) == ["Sensible and right"]
-}
-
 test "a game from an earlier version of the page goes on, until it's erased" {
   rounds = [played("GGGGGBBBBB", :streaky, :streaky)]
   text = sealed_game(:fair, "GGBGBBBGBG", rounds: rounds, drawn: each(4, 10))

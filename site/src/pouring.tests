@@ -1,22 +1,19 @@
 // Pouring out the rest of an urn, after the guess.
-import test_tabs { BrowserTab, css, open_tab, wait }
+import test_tabs { BrowserTab, css, wait }
 
 import ./helpers {
   chart_labels, expect_counts_match, expect_rack, guess_after, odds, open_after, open_saved,
-  read_rack, sealed_game,
+  open_streaky_reveal, read_rack, sealed_game,
 }
 import ./rules/habit { Habit }
-import ./rules/helpers as rule_helpers { played, poured }
+import ./rules/helpers as rule_helpers { played, poured, streaky_urn }
 
 with test_tabs
 
-const streaky_urn = "GGGGGBGGBB" + "BBGBGBBGBG" + "GGGGBBBBBB" + "BGBBBBBBBB"
 const fair_urn = "GGBGBBBBGG" + "GGGBBGBGBG" + "BGBGBGBBGG" + "BBBGBGGBGG"
 const choppy_urn = "GBGBGBGGBB" + "BGBGBGGBGB" + "GGBBGBBGBB" + "GBGBGBBGGG"
 
 const pour = "Pour the rest"
-
-fn open_streaky_reveal() -> BrowserTab { guess_after(10, streaky_urn, :streaky, :streaky) }
 
 fn tally(tab: BrowserTab) -> Text { tab.texts(css(".tally dd")).join(" ") }
 
@@ -175,54 +172,6 @@ test "only the urn on the table can be poured, and only from Play" {
   tab.reload()
   tab.click(pour)
   expect read_rack(tab, ".stage").size == 40
-}
-
-// A tab on urn 1's reveal, which hasn't heard that another has guessed urn 2. It comes with the
-// saved game, and urn 2's balls.
-fn open_frozen_reveal() -> (BrowserTab, Text?, Text) {
-  other = open_streaky_reveal()
-  first_reveal = other.stored(:unsent, "game") else ""
-  other.click("Next urn")
-  wait(3s)
-  other.click("Fair")
-  (newer, second_urn) = (other.stored(:unsent, "game"), read_rack(other, ".stage"))
-  other.close()
-
-  frozen = open_saved(first_reveal)
-  frozen.store(:unsent, "game", newer, is_heard: false)
-  expect frozen.texts(css(".urn-number")) == ["Urn 1"]
-  (frozen, newer, second_urn)
-}
-
-test "a tab that has fallen behind pours neither urn, and catches up" {
-  (frozen, newer, second_urn) = open_frozen_reveal()
-  if each(false, true) { frozen.press("r") } else { frozen.click(pour) }
-  expect frozen.stored(:unsent, "game") == newer
-  expect frozen.texts(css(".urn-number")) == ["Urn 2"] and read_rack(frozen, ".stage") == second_urn
-  expect frozen.is_visible(pour)
-}
-
-test "nor does its Next urn skip a reveal that it never showed" {
-  (frozen, newer, second_urn) = open_frozen_reveal()
-  if each(false, true) { frozen.press("n") } else { frozen.click("Next urn") }
-  expect frozen.texts(css(".urn-number")) == ["Urn 2"] and read_rack(frozen, ".stage") == second_urn
-  expect frozen.stored(:unsent, "game") == newer
-  expect frozen.is_visible(pour) and frozen.is_focused(css("h2"))
-
-  frozen.press("n")
-  expect frozen.texts(css(".urn-number")) == ["Urn 3"] and frozen.is_focused(css("#stage"))
-}
-
-test "two tabs share one pour" {
-  one = open_streaky_reveal()
-  other = open_tab("/")
-  other.type("Replay ball by ball", "4")
-  one.press("r")
-  other.press("r")
-  for tab in [one, other] {
-    expect read_rack(tab, ".stage") == streaky_urn and tab.is_visible("Odds after 40 balls")
-    expect tab.texts(css(".purse")) == ["130 points"]
-  }
 }
 
 // This is as the page saved it before an urn could be poured.

@@ -40,3 +40,6 @@ pub const failing = passing.first_bytes(99) + "B"
 pub const striped = "GB".repeat(50)
 pub const solid = "G".repeat(100)
 pub const paired = "GGBB".repeat(25)
+
+// These 40 balls say streaky, both after ten and at the end.
+pub const streaky_urn = "GGGGGBGGBB" + "BBGBGBBGBG" + "GGGGBBBBBB" + "BGBBBBBBBB"
