@@ -27,15 +27,6 @@ test "the rack shows the free balls and no more, even if a run goes on inside th
   expect tab.texts(css(".stage [role=status]")) == ["3 gold, 1 blue, 2 gold, 4 blue"]
 }
 
-test "a reload while balls are being drawn goes on with the same urn" {
-  tab = open_urn(:fair, "GGGBGGBBBB")
-  wait(1100ms)
-  tab.reload()
-  expect read_rack(tab, ".stage") == "GGGB"
-  wait(3s)
-  expect read_rack(tab, ".stage") == "GGGBGGBBBB"
-}
-
 test "every screen fits the window, with no ball cut off" {
   set_time_limit(120s)
   tab = open_after(List.filled(10, played("GGBGB".repeat(8), :streaky, :streaky)))

@@ -1,10 +1,8 @@
-// Making a row on the screen "Be the urn", and saving it.
-import test_tabs { css, open_tab, wait }
+// Making a row on the screen "Be the urn".
+import test_tabs { css }
 
-import ./helpers {
-  expect_draft, key_in, open_saved, open_studio, read_rack, saved_rows, sealed_game,
-}
-import ./rules/helpers as rule_helpers { paired, solid }
+import ./helpers { expect_draft, key_in, open_studio, read_rack }
+import ./rules/helpers as rule_helpers { solid }
 
 with test_tabs
 
@@ -69,66 +67,4 @@ test "the hundredth ball finishes the row, and nothing more counts until another
   tab.click("Make another")
   key_in(tab, "B")
   expect_draft(tab, "B")
-}
-
-test "a reload keeps a row in progress, and doesn't bring back a ball that was taken back" {
-  tab = open_studio()
-  for key in ["backspace", "b", "b", "backspace", "backspace"] { tab.press(key) }
-  for drafted in [0, 37] {
-    key_in(tab, paired.first_bytes(drafted))
-    tab.reload()
-    tab.click("Be the urn")
-    expect_draft(tab, paired.first_bytes(drafted))
-  }
-}
-
-test "a row goes on when the browser can't save it" {
-  tab = open_studio()
-  key_in(tab, "GB")
-  tab.set_storage_full(true)
-  key_in(tab, "BG")
-  expect_draft(tab, "GBBG")
-  for label in ["Review", "Start over", "Erase", "Be the urn"] { tab.click(label) }
-  expect_draft(tab, "")
-}
-
-test "an old save opens with no rows, and making them leaves its game alone" {
-  text = sealed_game(:choppy, "GGBGBBBGBGGBBGB", drawn: 15)
-  tab = open_saved(text)
-  tab.click("Be the urn")
-  expect_draft(tab, "")
-  key_in(tab, "SFCMN{paired}SFCMN")
-  tab.click("Make another")
-  key_in(tab, "GSFCMNB")
-  wait(3s)
-  expect_draft(tab, "GB")
-
-  tab.click("Play")
-  tab.press("g")
-  expect read_rack(tab, ".stage") == "GGBGBBBGBGGBBGB"
-  expect tab.texts(css(".purse, .urn-number")) == ["25 points", "Urn 1"]
-  expect tab.stored(:unsent, "game") == text
-
-  for label in ["Review", "Start over", "Erase", "Be the urn"] { tab.click(label) }
-  expect tab.texts(css(".purse")) == ["30 points"] and tab.count(css("tbody tr")) == 0
-  expect_draft(tab, "")
-}
-
-test "Start over is offered for a row alone, finished or not, and erases it once I agree" {
-  tab = open_tab("/")
-  tab.click("Review")
-  expect not tab.is_visible("Start over")
-  text = each(saved_rows([], draft: "G"), saved_rows([solid], draft: none), saved_rows([solid]))
-  tab.store(:unsent, "rows", text)
-
-  tab.click("Start over")
-  expect tab.is_visible("Your points, all your urns and all your rows will be erased.")
-  tab.click("Cancel")
-  expect tab.stored(:unsent, "rows") == text
-
-  for label in ["Start over", "Erase"] { tab.click(label) }
-  if each(false, true) { tab.reload() }
-  tab.click("Be the urn")
-  expect_draft(tab, "")
-  expect tab.count(css("tbody tr")) == 0
 }

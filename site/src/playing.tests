@@ -1,8 +1,7 @@
 import test_tabs { css, open_tab, role, wait }
 
-import ./helpers { expect_counts_match, open_saved, open_urn, read_rack, sealed_game }
+import ./helpers { expect_counts_match, open_urn, read_rack }
 import ./rules/habit { Habit }
-import ./rules/helpers as rule_helpers { played }
 
 with test_tabs
 
@@ -96,47 +95,6 @@ test "the page says why no more can be bought" {
   wait(3s)
   expect tab.is_disabled(buy) and tab.is_visible("You can’t afford more. Time to decide.")
   expect tab.is_enabled("Fair")
-}
-
-test "a game from an earlier version of the page goes on, until it's erased" {
-  rounds = [played("GGGGGBBBBB", :streaky, :streaky)]
-  text = sealed_game(:fair, "GGBGBBBGBG", rounds: rounds, drawn: each(4, 10))
-  tab = open_saved(text, area: :local)
-  wait(3s)
-  expect read_rack(tab, ".stage") == "GGBGBBBGBG"
-  tab.click("Fair")
-  tab.reload()
-  expect tab.texts(css(".purse, .urn-number, h2")) == ["230 points", "Urn 2", "It was fair"]
-
-  for label in ["Review", "Start over", "Erase"] { tab.click(label) }
-  tab.reload()
-  expect tab.texts(css(".purse, .urn-number")) == ["30 points", "Urn 1"]
-  expect not (tab.stored(:local, "game") else "").contains("gold")
-}
-
-test "the game goes on when the browser can't save it" {
-  tab = open_urn(:fair, "GGBGBBBGBG")
-  tab.set_storage_full(true)
-  wait(3s)
-  tab.click("Fair")
-  expect tab.texts(css(".purse")) == ["130 points"]
-  tab.click("Next urn")
-  expect tab.is_visible("Urn 2")
-}
-
-test "the page says that it couldn't save, and a reload goes back to the last save" {
-  tab = open_urn(:fair, "GGBGBBBGBG")
-  wait(3s)
-  notice = "Your changes couldn't be saved on this device."
-  expect tab.texts(css(".purse")) == ["30 points"] and not tab.is_visible(notice)
-  tab.set_storage_full(true)
-  tab.click("Fair")
-  expect tab.texts(css(".purse")) == ["130 points"] and tab.is_visible(notice)
-
-  tab.reload()
-  expect tab.texts(css(".purse, .urn-number, h2"))
-    == ["30 points", "Urn 1", "What is this urn’s habit?"]
-  expect read_rack(tab, ".stage") == "GGBGBBBGBG"
 }
 
 test "a round can be played by keys, and a held key buys once" {

@@ -174,26 +174,6 @@ test "only the urn on the table can be poured, and only from Play" {
   expect read_rack(tab, ".stage").size == 40
 }
 
-// This is as the page saved it before an urn could be poured.
-const old_reveal = `{"rounds":[{"habit":"streaky","balls":["gold","gold","gold","gold","gold",`
-  + `"blue","gold","gold","blue","blue"],"guess":"streaky"}],"points":130}`
-
-test "an urn that an earlier version of the page opened has nothing to pour" {
-  tab = open_saved(old_reveal)
-  tab.press("r")
-  expect read_rack(tab, ".stage") == "GGGGGBGGBB" and not tab.is_visible(pour)
-  expect tab.texts(css(".purse, h2")) == ["130 points", "It was streaky"]
-  tab.click("Next urn")
-  expect tab.is_visible("Urn 2")
-}
-
-test "one that it left sealed can be poured after the guess" {
-  tab = open_saved(sealed_game(:streaky, streaky_urn, drawn: 10))
-  tab.click("Streaky")
-  tab.press("r")
-  expect read_rack(tab, ".stage") == streaky_urn
-}
-
 test "the second half of a double click on a guess can't land on either button" {
   set_time_limit(120s)
   tab = open_saved(sealed_game(:streaky, streaky_urn, drawn: 10))

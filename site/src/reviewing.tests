@@ -1,7 +1,7 @@
-import test_tabs { BrowserTab, css, role, wait }
+import test_tabs { BrowserTab, css, open_tab, role, wait }
 
-import ./helpers { open_after, open_urn, read_rack }
-import ./rules/helpers as rule_helpers { played }
+import ./helpers { expect_draft, open_after, open_urn, read_rack, saved_rows }
+import ./rules/helpers as rule_helpers { played, solid }
 
 with test_tabs
 
@@ -92,6 +92,25 @@ test "starting over asks first" {
   tab.click("Erase")
   wait(3s)
   expect tab.texts(css(".purse, .urn-number")) == ["30 points", "Urn 1"] and tab.is_enabled("Fair")
+}
+
+test "Start over is offered for a row alone, finished or not, and erases it once I agree" {
+  tab = open_tab("/")
+  tab.click("Review")
+  expect not tab.is_visible("Start over")
+  text = each(saved_rows([], draft: "G"), saved_rows([solid], draft: none), saved_rows([solid]))
+  tab.store(:unsent, "rows", text)
+
+  tab.click("Start over")
+  expect tab.is_visible("Your points, all your urns and all your rows will be erased.")
+  tab.click("Cancel")
+  expect tab.stored(:unsent, "rows") == text
+
+  for label in ["Start over", "Erase"] { tab.click(label) }
+  if each(false, true) { tab.reload() }
+  tab.click("Be the urn")
+  expect_draft(tab, "")
+  expect tab.count(css("tbody tr")) == 0
 }
 
 test "the oldest urn can still be reached once the list has a second page" {
