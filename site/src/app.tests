@@ -1,31 +1,10 @@
-import test_tabs { css, open_tab, wait }
+// The page as a whole.
+import test_tabs { css, wait }
 
-import ./helpers { expect_counts_match, open_after, open_urn, read_rack }
+import ./helpers { open_after }
 import ./rules/helpers as rule_helpers { played }
 
 with test_tabs
-
-test "the first urn's balls are drawn without a press, and the counts match at every ball" {
-  tab = open_tab("/")
-  var sizes_seen = Set<Int>()
-  for _ in 0..30 {
-    expect_counts_match(tab, ".stage")
-    sizes_seen.add(read_rack(tab, ".stage").size)
-    wait(100ms)
-  }
-
-  expect sizes_seen.size == 11
-}
-
-test "the rack shows the free balls and no more, even if a run goes on inside the urn" {
-  tab = open_urn(:fair, "GGGBGGBBBBBBB")
-  wait(10s)
-  expect read_rack(tab, ".stage") == "GGGBGGBBBB"
-  expect tab.texts(css(".run-length")) == ["3", "2", "4"]
-  expect tab.texts(css(".tally dd")) == ["6", "3", "4"]
-  expect tab.attribute(css(".stage svg"), "aria-label") == "3 gold, 1 blue, 2 gold, 4 blue"
-  expect tab.texts(css(".stage [role=status]")) == ["3 gold, 1 blue, 2 gold, 4 blue"]
-}
 
 test "every screen fits the window, with no ball cut off" {
   set_time_limit(120s)

@@ -1,7 +1,8 @@
-// Wherever a verdict is shown, its look goes by the judgment and not by the luck.
-import test_tabs { BrowserTab, css }
+// Wherever a verdict is shown, its words and its look go by the judgment and not by the luck.
+import test_tabs { BrowserTab, css, role, wait }
 
-import ./helpers { open_after }
+import ./helpers { open_after, open_urn }
+import ./rules/habit { Habit }
 import ./rules/helpers as rule_helpers { played, wary_of_streaks }
 import ./rules/round { Round }
 import ./views/mantel
@@ -24,6 +25,45 @@ fn one_of_each() -> List<Round> {
 fn expect_reveal_of(tab: BrowserTab, scope: Str, index: Int) {
   expect tab.texts(css("{scope} .verdict h3")) == [(sensible + against)[index]]
   expect tab.count(css("{scope} .verdict.sensible")) == if index < 2 { 1 } else { 0 }
+}
+
+// Eight repeats in nine pairs weigh 6,561 to 512 to 3.
+const endings: List<(Habit, Habit, Text, Text)> = [
+  (:streaky, :streaky, "Sensible and right", "You backed the favorite, streaky at 93%. Well read."),
+  (
+    :fair,
+    :streaky,
+    "Sensible, but unlucky",
+    "You backed the favorite, streaky at 93%. The balls left fair at 7%, but such things happen.",
+  ),
+  (
+    :fair,
+    :fair,
+    "Against the evidence, but lucky",
+    "The balls favored streaky at 93%, and left fair at 7%. You got away with it this time.",
+  ),
+  (
+    :streaky,
+    :fair,
+    "Against the evidence, and wrong",
+    "The balls favored streaky at 93%, and left fair at 7%. Following them would have won.",
+  ),
+  (
+    :fair,
+    :choppy,
+    "Against the evidence, and wrong",
+    "The balls favored streaky at 93%, and left choppy at <1%. Following them would have lost too.",
+  ),
+]
+
+test "the reveal tells bad luck from a bad guess" {
+  (truth, guess, title, explanation) = endings[each(0..5)]
+  tab = open_urn(truth, "GGGGGBBBBB")
+  wait(3s)
+  tab.click(guess.title)
+  expect tab.is_focused(role(:heading, "It was {truth.name}"))
+  expect tab.texts(css(".urn-label .habit")) == [truth.title]
+  expect tab.texts(css(".verdict > *")) == [title, explanation]
 }
 
 test "the reveal shows an unlucky guess as sensible, and a lucky one as not" {

@@ -1,4 +1,5 @@
-import test_tabs { css, open_tab, role, wait }
+// Play, up to the guess: the free balls, buying more, and the keys.
+import test_tabs { css, open_tab, wait }
 
 import ./helpers { expect_counts_match, open_urn, read_rack }
 import ./rules/habit { Habit }
@@ -6,6 +7,28 @@ import ./rules/habit { Habit }
 with test_tabs
 
 const buy = "See 5 more for 5 points"
+
+test "the first urn's balls are drawn without a press, and the counts match at every ball" {
+  tab = open_tab("/")
+  var sizes_seen = Set<Int>()
+  for _ in 0..30 {
+    expect_counts_match(tab, ".stage")
+    sizes_seen.add(read_rack(tab, ".stage").size)
+    wait(100ms)
+  }
+
+  expect sizes_seen.size == 11
+}
+
+test "the rack shows the free balls and no more, even if a run goes on inside the urn" {
+  tab = open_urn(:fair, "GGGBGGBBBBBBB")
+  wait(10s)
+  expect read_rack(tab, ".stage") == "GGGBGGBBBB"
+  expect tab.texts(css(".run-length")) == ["3", "2", "4"]
+  expect tab.texts(css(".tally dd")) == ["6", "3", "4"]
+  expect tab.attribute(css(".stage svg"), "aria-label") == "3 gold, 1 blue, 2 gold, 4 blue"
+  expect tab.texts(css(".stage [role=status]")) == ["3 gold, 1 blue, 2 gold, 4 blue"]
+}
 
 test "a handful costs 5 points, even on a double click, and its run carries over the shelf's end" {
   tab = open_urn(:streaky, "GGGBGGBBBBBBGGB")
@@ -23,58 +46,6 @@ test "a handful costs 5 points, even on a double click, and its run carries over
   expect tab.is_visible("You said streaky: +95 points (100 won, 5 spent)")
   expect tab.texts(css(".purse")) == ["125 points"]
   expect_counts_match(tab, ".stage")
-}
-
-// Eight repeats in nine pairs weigh 6,561 to 512 to 3.
-const endings: List<(Habit, Habit, Text, Text)> = [
-  (:streaky, :streaky, "Sensible and right", "You backed the favorite, streaky at 93%. Well read."),
-  (
-    :fair,
-    :streaky,
-    "Sensible, but unlucky",
-    "You backed the favorite, streaky at 93%. The balls left fair at 7%, but such things happen.",
-  ),
-  (
-    :fair,
-    :fair,
-    "Against the evidence, but lucky",
-    "The balls favored streaky at 93%, and left fair at 7%. You got away with it this time.",
-  ),
-  (
-    :streaky,
-    :fair,
-    "Against the evidence, and wrong",
-    "The balls favored streaky at 93%, and left fair at 7%. Following them would have won.",
-  ),
-  (
-    :fair,
-    :choppy,
-    "Against the evidence, and wrong",
-    "The balls favored streaky at 93%, and left choppy at <1%. Following them would have lost too.",
-  ),
-]
-
-test "the reveal tells bad luck from a bad guess" {
-  (truth, guess, title, explanation) = endings[each(0..5)]
-  tab = open_urn(truth, "GGGGGBBBBB")
-  wait(3s)
-  tab.click(guess.title)
-  expect tab.is_focused(role(:heading, "It was {truth.name}"))
-  expect tab.texts(css(".urn-label .habit")) == [truth.title]
-  expect tab.texts(css(".verdict > *")) == [title, explanation]
-}
-
-test "nothing on the screen gives a sealed habit away" {
-  var screens = Set<Text>()
-  for truth in Habit.all {
-    tab = open_urn(truth, "GGBGBBBGBG")
-    wait(3s)
-    expect tab.count(css(".urn-label .habit")) == 0
-    screens.add(tab.screen())
-    tab.close()
-  }
-
-  expect screens.size == 1
 }
 
 test "the page says why no more can be bought" {

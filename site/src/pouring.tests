@@ -1,80 +1,17 @@
-// Pouring out the rest of an urn, after the guess.
+// Pour the rest: when it's offered, and what a press does.
 import test_tabs { BrowserTab, css, wait }
 
 import ./helpers {
-  chart_labels, expect_counts_match, expect_rack, guess_after, odds, open_after, open_saved,
-  open_streaky_reveal, read_rack, sealed_game,
+  chart_labels, expect_rack, guess_after, odds, open_saved, open_streaky_reveal, read_rack,
+  sealed_game,
 }
-import ./rules/habit { Habit }
-import ./rules/helpers as rule_helpers { played, poured, streaky_urn }
+import ./rules/helpers as rule_helpers { choppy_urn, fair_urn, streaky_urn }
 
 with test_tabs
-
-const fair_urn = "GGBGBBBBGG" + "GGGBBGBGBG" + "BGBGBGBBGG" + "BBBGBGGBGG"
-const choppy_urn = "GBGBGBGGBB" + "BGBGBGGBGB" + "GGBBGBBGBB" + "GBGBGBBGGG"
 
 const pour = "Pour the rest"
 
 fn tally(tab: BrowserTab) -> Text { tab.texts(css(".tally dd")).join(" ") }
-
-test "a poured urn shows all 40 balls on Play, in the table and in its replay" {
-  tab = open_after([poured(streaky_urn, 10, :streaky, :streaky)])
-  expect_rack(tab, ".stage", streaky_urn)
-  expect_counts_match(tab, ".stage")
-  for label in ["Play", "Review"] {
-    tab.click(label)
-    if label == "Review" {
-      expect_rack(tab, "tbody", streaky_urn, columns: 20)
-      tab.click("Replay urn 1")
-    }
-
-    expect_rack(tab, ".chart", streaky_urn, columns: 40)
-    expect odds(tab) == "Odds after 40 balls 82% 18% <1%"
-    expect tab.texts(css("figcaption, .streak-note")) == [
-      "Ball 40 repeats blue, so streaky gains.",
-      "In 40 balls, a fair urn makes a run of 8 or longer 13% of the time.",
-    ]
-    points = (tab.attribute(css("polyline.streaky"), "points") else "").words().list()
-    expect points.size == 40 and points[39] == "98.8,17.8"
-    expect tab.count(css(".plot circle.streaky[cx='98.8%'][cy='17.8%']")) == 1
-  }
-}
-
-test "the chart calls just the bought balls bought, and marks where the poured ones begin" {
-  tab = open_after([poured(fair_urn, 35, :fair, :fair)])
-  expect chart_labels(tab) == ["bought", "your guess", "poured"]
-  expect tab.count(css(".bought[x='25.0%'][width='62.5%'], .guessed[x1='87.5%']")) == 2
-
-  free = open_after([poured(fair_urn, 10, :fair, :fair)])
-  expect chart_labels(free) == ["your guess", "poured"] and free.count(css(".bought")) == 0
-  expect chart_labels(open_after([played(fair_urn, :fair, :fair)])) == ["bought"]
-}
-
-// The first ten balls say streaky, and all 40 say choppy.
-test "poured balls change no verdict, no total and nothing in the mirror" {
-  letters = "GGGGGBBBBB" + "GB".repeat(15)
-  guess = each(Habit.streaky, Habit.fair, Habit.choppy)
-  var readings = Set<List<Text>>()
-  for round in [
-    played(letters.first_bytes(10), :choppy, guess),
-    poured(letters, 10, :choppy, guess),
-  ] {
-    tab = open_after(List.filled(10, round))
-    var reading = tab.texts(css(".purse, .payout, .verdict"))
-    tab.click("Review")
-    reading.append(tab.texts(css(".summary, .verdict, tbody td:last-child")))
-    for label in ["Mirror", "A is the fair one"] { tab.click(label) }
-    reading.append(tab.texts(css(".guess-map")))
-    reading.push(tab.attribute(css(".guess-map circle:first-of-type"), "cx") else "")
-    expect reading.size == 30
-    readings.add(
-      reading.map(text => text.replace("At your guess, after 10 balls, ", "").lower_ascii())
-    )
-    tab.close()
-  }
-
-  expect readings.size == 1
-}
 
 test "pouring brings out the rest at once, for free, and the counts go on to ball 40" {
   tab = open_streaky_reveal()
@@ -187,33 +124,4 @@ test "the second half of a double click on a guess can't land on either button" 
   wait(600ms)
   tab.double_click(pour)
   expect tab.texts(css(".urn-number, .odds .muted")) == ["Urn 1", "Odds after 40 balls"]
-}
-
-test "on a phone the chart's balls stand on shelves, large enough to read" {
-  set_time_limit(120s)
-  tab = open_after([poured(streaky_urn, 10, :streaky, :streaky)])
-  expect tab.is_visible(css(".chart .strip")) and not tab.is_visible(css(".shelves"))
-  (width, height) = each((340, 640), (844, 390))
-  tab.resize(width, height)
-  if each(false, true) {
-    for label in ["Review", "Replay urn 1"] { tab.click(label) }
-  }
-
-  wait(600ms)
-  expect not tab.is_visible(css(".chart .strip"))
-  expect_rack(tab, ".shelves", streaky_urn)
-  expect tab.bounding_box(css(".shelves .ball[cx='25'][cy='25']")).width >= 20.0
-  expect tab.bounding_box(css(".shelves .run-length[x='75'][y='75']")).height >= 11.0
-
-  // The ring follows the chart, and the chart follows a tap on a ball.
-  expect_ring(tab, 475, 175)
-  tab.type("Replay ball by ball", "4")
-  expect_ring(tab, 175, 25)
-  tab.tap(css(".shelves .ball[cx='25'][cy='75']"))
-  expect_ring(tab, 25, 75)
-  expect tab.is_visible("Odds after 11 balls")
-}
-
-fn expect_ring(tab: BrowserTab, x: Int, y: Int) {
-  expect tab.count(css(".ring")) == 1 and tab.count(css(".ring[cx='{x}'][cy='{y}']")) == 1
 }

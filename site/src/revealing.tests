@@ -1,7 +1,8 @@
+// The reveal's chart, and its note on streaks.
 import test_tabs { BrowserTab, css, wait }
 
-import ./helpers { open_after, open_urn, read_rack }
-import ./rules/helpers as rule_helpers { played }
+import ./helpers { expect_rack, open_after, open_urn, read_rack }
+import ./rules/helpers as rule_helpers { played, poured, streaky_urn }
 
 with test_tabs
 
@@ -82,6 +83,35 @@ test "a finger can tap the chart, or drag along it" {
   tab.finger_move(css(".chart"), width * 0.1, 40.0)
   tab.finger_up()
   expect tab.is_visible("Odds after 2 balls")
+}
+
+test "on a phone the chart's balls stand on shelves, large enough to read" {
+  set_time_limit(120s)
+  tab = open_after([poured(streaky_urn, 10, :streaky, :streaky)])
+  expect tab.is_visible(css(".chart .strip")) and not tab.is_visible(css(".shelves"))
+  (width, height) = each((340, 640), (844, 390))
+  tab.resize(width, height)
+  if each(false, true) {
+    for label in ["Review", "Replay urn 1"] { tab.click(label) }
+  }
+
+  wait(600ms)
+  expect not tab.is_visible(css(".chart .strip"))
+  expect_rack(tab, ".shelves", streaky_urn)
+  expect tab.bounding_box(css(".shelves .ball[cx='25'][cy='25']")).width >= 20.0
+  expect tab.bounding_box(css(".shelves .run-length[x='75'][y='75']")).height >= 11.0
+
+  // The ring follows the chart, and the chart follows a tap on a ball.
+  expect_ring(tab, 475, 175)
+  tab.type("Replay ball by ball", "4")
+  expect_ring(tab, 175, 25)
+  tab.tap(css(".shelves .ball[cx='25'][cy='75']"))
+  expect_ring(tab, 25, 75)
+  expect tab.is_visible("Odds after 11 balls")
+}
+
+fn expect_ring(tab: BrowserTab, x: Int, y: Int) {
+  expect tab.count(css(".ring")) == 1 and tab.count(css(".ring[cx='{x}'][cy='{y}']")) == 1
 }
 
 test "a double click on a guess neither skips the reveal nor rewinds it" {

@@ -1,3 +1,4 @@
+// Review: its totals, its table of urns, and Start over.
 import test_tabs { BrowserTab, css, open_tab, role, wait }
 
 import ./helpers { expect_draft, open_after, open_urn, read_rack, saved_rows }

@@ -43,6 +43,19 @@ fn outline(tab: BrowserTab, path: Str, names: [Str]) -> List<Text> {
 const start = "GGBGBBBGBGGBBGB"
 const twins: List<(Habit, Text)> = [(:streaky, "BBBBB"), (:fair, "GGBGG"), (:choppy, "GBGBG")]
 
+test "nothing on the screen gives a sealed habit away" with test_tabs {
+  var screens = Set<Text>()
+  for truth in Habit.all {
+    tab = open_urn(truth, "GGBGBBBGBG")
+    wait(3s)
+    expect tab.count(css(".urn-label .habit")) == 0
+    screens.add(tab.screen())
+    tab.close()
+  }
+
+  expect screens.size == 1
+}
+
 test "no screen's text, elements or attributes depend on what's sealed" with test_tabs {
   set_time_limit(120s)
   title = each("Play", "Review", "Mirror", "Be the urn")

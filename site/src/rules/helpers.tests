@@ -41,5 +41,7 @@ pub const striped = "GB".repeat(50)
 pub const solid = "G".repeat(100)
 pub const paired = "GGBB".repeat(25)
 
-// These 40 balls say streaky, both after ten and at the end.
+// Whole urns, each named for the habit that its 40 balls point to.
 pub const streaky_urn = "GGGGGBGGBB" + "BBGBGBBGBG" + "GGGGBBBBBB" + "BGBBBBBBBB"
+pub const fair_urn = "GGBGBBBBGG" + "GGGBBGBGBG" + "BGBGBGBBGG" + "BBBGBGGBGG"
+pub const choppy_urn = "GBGBGBGGBB" + "BGBGBGGBGB" + "GGBBGBBGBB" + "GBGBGBBGGG"
