@@ -101,8 +101,8 @@ def open_site():
     handler = functools.partial(QuietHandler, directory=os.environ["SITE"])
     server = http.server.ThreadingHTTPServer(("127.0.0.1", 0), handler)
     threading.Thread(target=server.serve_forever, daemon=True).start()
-    with tempfile.TemporaryDirectory(ignore_cleanup_errors=True) as profile:
-        browser = Browser(f"http://127.0.0.1:{server.server_port}", profile)
+    with tempfile.TemporaryDirectory(ignore_cleanup_errors=True) as folder:
+        browser = Browser(f"http://127.0.0.1:{server.server_port}", f"{folder}/profile")
         browser.start()
         try:
             yield browser

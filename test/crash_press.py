@@ -1,15 +1,12 @@
 #!/usr/bin/env python3
 """A slow browser that was killed comes back to its game and rows, even after a press at once."""
-import shutil
-import tempfile
-import time
-
 from chromium import open_site
+from crashing import crash, wait_for_disk, wait_for_draws
 
 
 def read_game(browser):
     browser.click("Play")
-    browser.wait_for("document.querySelector('.play :is(.verdict, .choice:not([aria-disabled=true]))')")
+    wait_for_draws(browser)
     game = browser.run("""({
         urn: document.querySelector('.urn-number').textContent,
         balls: document.querySelector('.stage svg').ariaLabel,
@@ -34,14 +31,7 @@ def guessed_fair(game, has_won):
     return {**game, "points": f"{points} points", "payout": payout, "opened": [10] + game["opened"]}
 
 
-def restart(browser, slowdown):
-    browser.start()
-    browser.send("Emulation.setCPUThrottlingRate", rate=slowdown)
-    browser.send("Page.navigate", url=browser.url)
-    browser.wait_for("document.querySelector('.page')", pause=0)
-
-
-with open_site() as browser, tempfile.TemporaryDirectory(ignore_cleanup_errors=True) as copies:
+with open_site() as browser:
     browser.visit("/")
     for label in ["Fair", "Pour the rest", "Next urn"] * 4 + ["Be the urn"]:
         browser.click(label)
@@ -50,7 +40,7 @@ with open_site() as browser, tempfile.TemporaryDirectory(ignore_cleanup_errors=T
     before = read_game(browser)
     assert (before["urn"], before["opened"], before["rows"]) == ("Urn 5", [40] * 4, 1), before
     assert before["draft"] == ", ".join(["blue", "gold", "gold"] * 4), before
-    time.sleep(2)
+    wait_for_disk()
 
     killed = browser.profile
     for key, allowed in [
@@ -58,15 +48,12 @@ with open_site() as browser, tempfile.TemporaryDirectory(ignore_cleanup_errors=T
         ("n", [before]),
         ("f", [before, guessed_fair(before, True), guessed_fair(before, False)]),
     ]:
-        browser.kill()
-        browser.profile = shutil.copytree(killed, f"{copies}/{key}", symlinks=True)
-        restart(browser, slowdown=4)
+        crash(browser, slowdown=4, copy_of=killed)
         browser.press(key) if key else browser.click_at(5, 500)
-        time.sleep(2)
+        wait_for_disk()
         after = read_game(browser)
         assert after in allowed, f"{key or 'a click'} lost something\nbefore: {before}\nafter: {after}"
 
         if key is None:
-            browser.kill()
-            restart(browser, slowdown=1)
+            crash(browser)
             assert read_game(browser) == before, "it was lost at the next restart"

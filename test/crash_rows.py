@@ -1,8 +1,7 @@
 #!/usr/bin/env python3
 """After every kind of press, a browser that's killed comes back to the rows that it showed."""
-import time
-
 from chromium import open_site
+from crashing import expect_to_outlast_crash
 
 ROWS = """document.querySelector('.board svg').ariaLabel + ', '
     + document.querySelector('main').textContent"""
@@ -16,9 +15,7 @@ STEPS = [
 ]
 
 
-def settled_rows(browser):
-    # A save takes a moment to reach the disk, and another to come back from it.
-    time.sleep(2)
+def read_rows(browser):
     browser.click("Be the urn")
     browser.wait_for("document.querySelector('.board svg')")
     return browser.run(ROWS)
@@ -28,13 +25,5 @@ with open_site() as browser:
     browser.visit("/")
     browser.click("Be the urn")
     for labels, words in STEPS:
-        for label in labels:
-            browser.click(label)
-        before = settled_rows(browser)
-        assert words in before, (words, before)
-
-        browser.kill()
-        browser.start()
-        browser.visit("/")
-        after = settled_rows(browser)
-        assert after == before, f"{words} was lost\nbefore: {before}\nafter: {after}"
+        shown = expect_to_outlast_crash(browser, labels, read_rows)
+        assert words in shown, (words, shown)

@@ -8,6 +8,7 @@ import json
 import time
 
 from chromium import open_site
+from crashing import wait_for_disk
 
 NAMES_IN_USE = """(async () => {
     const names = []
@@ -68,7 +69,7 @@ def play(browser):
 
     for label in ["Fair", "Pour the rest", "Be the urn", "Gold"]:
         browser.click(label)
-    time.sleep(2)
+    wait_for_disk()
     return moments
 
 
