@@ -23,10 +23,11 @@ claim before Game.bring_urn(_, seed) {
 claim before session.start_over() { dialog.confirm returned true }
 claim before session.erase_unreadable_rows() { dialog.confirm returned true }
 
-// Apart from that, the saved game only changes by a move, which keeps the urn and the rounds, and
-// the saved rows by a press, which keeps those that are finished.
+// Apart from that, the saved game only changes by a move or a draw, which keeps the urn and the
+// rounds, and the saved rows by a press, which keeps those that are finished.
 claim never uses Storage.set except [
   session.make_move,
+  session.draw_ball,
   session.change_rows,
   session.start_over,
   session.erase_unreadable_rows,
@@ -53,7 +54,7 @@ live has_just_earned_mirror =
 fn press(key: KeyEvent) {
   if session.is_unreadable or key.repeat { return }
   if @screen == :play and @listener.press(key, keys.commands(session.current)) is some(move) {
-    play.make_move(move)
+    if move == :bring_urn { play.next_urn() } else { session.make_move(move) }
   }
 
   if @screen == :studio and @listener.press(key, keys.row_commands()) is some(pressed) {

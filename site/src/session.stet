@@ -41,9 +41,10 @@ task open {
 
 pub fn may_save() -> Bool { @has_opened }
 
-type Move = bring_urn(seed: u64) | draw | buy_handful | guess(Habit) | pour_rest
+// What the player can do to the game. Drawing a ball isn't a move, and no move names a seed.
+pub type Move = bring_urn | buy_handful | guess(Habit) | pour_rest
 
-fn make_move(move: Move) {
+pub fn make_move(move: Move) {
   if not may_save() { return }
   seen = @current
 
@@ -51,33 +52,36 @@ fn make_move(move: Move) {
   @saved.read_again()
   if @is_unreadable { return }
 
-  @saved.change(it => apply(move, edit it, seen))
+  // Only a new urn has any use for a seed.
+  seed = if move == :bring_urn { new_seed() } else { 0 }
+  @saved.change(it => apply(move, edit it, seen, seed))
 }
 
-// A tab that was frozen may have `seen` an older game than the one that's saved. Its press was
-// meant for other balls, so it only catches up. A draw is no press, and any tab may make it.
-fn apply(move: Move, edit newest: Game, seen: Game) {
+// A tab that was frozen may have `seen` an older game than the one that's saved. Its move was meant
+// for other balls, so it only catches up.
+fn apply(move: Move, edit newest: Game, seen: Game, seed: u64) {
   claim game.keeps_its_word(old newest, newest)
-  claim if old newest != seen and move != :draw { identical(newest, old newest) }
+  claim if old newest != seen { identical(newest, old newest) }
   claim if move == :pour_rest { newest.points == old newest.points }
   claim if move == :pour_rest and old newest == seen and seen.can_pour_rest() {
     game.is_poured_out(old newest, newest)
   }
 
-  if newest != seen and move != :draw { return }
+  if newest != seen { return }
   match move {
-    :bring_urn(seed) => newest.bring_urn(seed)
-    :draw => newest.draw()
+    :bring_urn => newest.bring_urn(seed)
     :buy_handful => newest.buy_handful()
     :guess(choice) => newest.guess(choice)
     :pour_rest => newest.pour_rest()
   }
 }
 
-pub fn bring_urn() { make_move(:bring_urn(new_seed())) }
-pub fn buy_handful() { make_move(:buy_handful) }
-pub fn guess(choice: Habit) { make_move(:guess(choice)) }
-pub fn pour_rest() { make_move(:pour_rest) }
+// Any tab may draw, even one that has fallen behind.
+fn draw_ball() {
+  if not may_save() { return }
+  @saved.read_again()
+  if not @is_unreadable { @saved.change(it => it.draw()) }
+}
 
 fn new_seed() -> u64 { Random.bytes(8).load_le64(0) }
 
@@ -143,7 +147,7 @@ live can_play = @has_opened and not @is_unreadable
 task bring_first_urn {
   run while @can_play and @current.urn is none and @current.rounds.is_empty()
 
-  bring_urn()
+  make_move(:bring_urn)
 }
 
 task draw_balls {
@@ -151,6 +155,6 @@ task draw_balls {
 
   loop {
     await sleep(time_between_balls)
-    make_move(:draw)
+    draw_ball()
   }
 }

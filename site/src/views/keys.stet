@@ -2,14 +2,11 @@
 import widgets/shortcuts { Command }
 
 import ../rules/game { Game }
-import ../rules/habit { Habit }
-import ../session { Press }
-
-pub type Move = guess(Habit) | buy | pour_rest | next_urn
+import ../session { Move, Press }
 
 pub fn commands(game: Game) -> List<Command<Move>> {
   if game.urn is none {
-    next = Command { id: Move.next_urn, label: "next urn", keys: "n" }
+    next = Command { id: Move.bring_urn, label: "next urn", keys: "n" }
     if not game.can_pour_rest() { return [next] }
     return [Command { id: Move.pour_rest, label: "pour the rest", keys: "r" }, next]
   }
@@ -18,7 +15,7 @@ pub fn commands(game: Game) -> List<Command<Move>> {
     Command { id: Move.guess(:streaky), label: "streaky", keys: "s" },
     Command { id: Move.guess(:fair), label: "fair", keys: "f" },
     Command { id: Move.guess(:choppy), label: "choppy", keys: "c" },
-    Command { id: Move.buy, label: "more", keys: "m" },
+    Command { id: Move.buy_handful, label: "more", keys: "m" },
   ]
 }
 

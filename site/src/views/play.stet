@@ -2,25 +2,16 @@ import ../rules/game { Game }
 import ../rules/intuition
 import ../session
 import ./decision { Decision }
-import ./keys { KeyHints, Move }
+import ./keys { KeyHints }
 import ./mantel { Mantel }
 import ./revelation { Reveal }
 import ./stage { Stage }
 
 // Moving the focus also brings the urn back into view on a phone. A tab that has only caught up to
 // a later reveal leaves the focus on that.
-fn next_urn() {
-  session.bring_urn()
+pub fn next_urn() {
+  session.make_move(:bring_urn)
   if session.current.urn is not none { Window.focus("stage") }
-}
-
-pub fn make_move(move: Move) {
-  match move {
-    :guess(choice) => session.guess(choice)
-    :buy => session.buy_handful()
-    :pour_rest => session.pour_rest()
-    :next_urn => next_urn()
-  }
 }
 
 pub view Play(game: Game, on.look_in_mirror) {
@@ -34,7 +25,7 @@ pub view Play(game: Game, on.look_in_mirror) {
           // This takes the focus when the first button goes.
           <div class="moves" tabindex="-1">
             if game.can_pour_rest() {
-              <button on.click={session.pour_rest()}>"Pour the rest"</button>
+              <button on.click={session.make_move(:pour_rest)}>"Pour the rest"</button>
             }
             <button class="primary" on.click={next_urn()}>"Next urn"</button>
           </div>
