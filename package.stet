@@ -8,14 +8,22 @@ limits site
   // handle an urn, and only the session may make a move.
   only site/src/rules/game may use site/src/rules/urn.Urn.open, site/src/rules/urn.Urn.draw
   only site/src/rules/game may use site/src/rules/urn.Urn.inside
-  only site/src/session may use site/src/rules/game.Game.guess, site/src/rules/game.Game.draw
-  only site/src/session may use site/src/rules/game.Game.pour_rest
+  only site/src/session/saved_game may use site/src/rules/game.Game.guess, site/src/rules/game.Game.draw
+  only site/src/session/saved_game may use site/src/rules/game.Game.pour_rest
 
   // Whoever could see what a seed gives could turn down the urns that they didn't like.
   only site/src/rules/game may use site/src/rules/dice.Throw.new
 
+  // The session's files share these, and a view has no business with them.
+  only site/src/session/dealer may use site/src/session/saved_game.draw_ball
+  only site/src/session/erasing may use site/src/session/saved_game.erase
+  only site/src/session/erasing may use site/src/session/saved_rows.erase
+  only site/src/session/ may use site/src/session/saved_game.read_again
+  only site/src/session/ may use site/src/session/saved_rows.read_again
+  only site/src/session/ may use site/src/session/old_save.stet
+
   // The saved form of a game has the habit in it too.
-  only site/src/session may use Storage
+  only site/src/session/ may use Storage
   nobody may use json.encode, json.encode_to, json.encode_raw, json.any_encode
   nobody may use json.encode_deep, json.encode_deep_to, json.fill, json.fill_raw, json.Writer.put
 

@@ -6,7 +6,11 @@ import widgets/tooltips
 
 import ./rules/game { Game }
 import ./rules/intuition
-import ./session
+import ./session/dealer  // Nothing calls this. It's imported so that its tasks run.
+import ./session/erasing
+import ./session/opening
+import ./session/saved_game
+import ./session/saved_rows
 import ./views/keys
 import ./views/mirror { Mirror }
 import ./views/play { Play }
@@ -20,21 +24,21 @@ claim before Game.bring_urn(_, seed) {
 }
 
 // Nothing is erased unless the player has agreed to it.
-claim before session.start_over() { dialog.confirm returned true }
-claim before session.erase_unreadable_rows() { dialog.confirm returned true }
+claim before erasing.start_over() { dialog.confirm returned true }
+claim before erasing.erase_unreadable_rows() { dialog.confirm returned true }
 
 // Apart from that, the saved game only changes by a move or a draw, which keeps the urn and the
 // rounds, and the saved rows by a press, which keeps those that are finished.
 claim never uses Storage.set except [
-  session.make_move,
-  session.draw_ball,
-  session.change_rows,
-  session.start_over,
-  session.erase_unreadable_rows,
+  saved_game.make_move,
+  saved_game.draw_ball,
+  saved_rows.change,
+  erasing.start_over,
+  erasing.erase_unreadable_rows,
 ]
 
 // A save while the page is opening could take the place of a newer one that a crash has hidden.
-claim before Storage.set(_, _, _) { session.may_save() returned true }
+claim before Storage.set(_, _, _) { opening.has_opened() returned true }
 
 table Screen | title: Str {
   play       | "Play"
@@ -48,17 +52,17 @@ var listener = shortcuts.Listener()
 var is_mirror_news = false
 
 live has_just_earned_mirror =
-  session.current.rounds.size == intuition.urns_needed and session.current.urn is none
+  saved_game.current.rounds.size == intuition.urns_needed and saved_game.current.urn is none
 
 // A key that's held down counts once, or it would go on spending points or adding balls.
 fn press(key: KeyEvent) {
-  if session.is_unreadable or key.repeat { return }
-  if @screen == :play and @listener.press(key, keys.commands(session.current)) is some(move) {
-    if move == :bring_urn { play.next_urn() } else { session.make_move(move) }
+  if saved_game.is_unreadable or key.repeat { return }
+  if @screen == :play and @listener.press(key, keys.commands(saved_game.current)) is some(move) {
+    if move == :bring_urn { play.next_urn() } else { saved_game.make_move(move) }
   }
 
   if @screen == :studio and @listener.press(key, keys.row_commands()) is some(pressed) {
-    session.change_rows(pressed)
+    saved_rows.change(pressed)
   }
 }
 
@@ -78,7 +82,7 @@ action ask_to_start_over() {
     is_destructive: true,
   )
   if not is_sure { return }
-  session.start_over()
+  erasing.start_over()
   @screen = :play
 }
 
@@ -92,12 +96,12 @@ action ask_to_erase_rows() {
     is_destructive: true,
   )
   if not is_sure { return }
-  session.erase_unreadable_rows()
+  erasing.erase_unreadable_rows()
   go_to_studio()
 }
 
 task await_mirror {
-  run while session.has_opened and session.current.rounds.size < intuition.urns_needed
+  run while opening.has_opened() and saved_game.current.rounds.size < intuition.urns_needed
 
   @is_mirror_news = true
 }
@@ -111,7 +115,7 @@ task announce_mirror {
 }
 
 view Page() {
-  game = session.current
+  game = saved_game.current
 
   <div class="page dark" on.keydown={press(event)}>
     <BallPaints/>
@@ -127,34 +131,34 @@ view Page() {
       >
         view label(item) { {item.title} }
       </tabs.Tabs>
-      if not session.is_unreadable {
+      if not saved_game.is_unreadable {
         <p class="purse">
-          if session.has_opened { <strong>{game.points.with_commas()}</strong>" points" }
+          if opening.has_opened() { <strong>{game.points.with_commas()}</strong>" points" }
         </p>
       }
     </header>
     <main>
       <tabs.Panel id="screens">
         match @screen {
-          _ if not session.has_opened => <p class="muted" role="status">"Opening your game…"</p>
-          _ if session.is_unreadable => <Unreadable what="game">
+          _ if not opening.has_opened() => <p class="muted" role="status">"Opening your game…"</p>
+          _ if saved_game.is_unreadable => <Unreadable what="game">
             <button on.click={ask_to_start_over()}>"Start over"</button>
           </Unreadable>
           :play => <Play game={game} on.look_in_mirror={@screen = :mirror}/>
           :review => <Review
             rounds={game.rounds}
-            has_rows={not session.rows.is_empty()}
+            has_rows={not saved_rows.current.is_empty()}
             on.start_over={ask_to_start_over()}
           />
           :mirror => <Mirror
             rounds={game.rounds}
-            finished={session.rows.finished}
+            finished={saved_rows.current.finished}
             on.make_row={go_to_studio()}
           />
-          :studio if session.has_unreadable_rows => <Unreadable what="list of rows">
+          :studio if saved_rows.is_unreadable => <Unreadable what="list of rows">
             <button on.click={ask_to_erase_rows()}>"Erase my rows"</button>
           </Unreadable>
-          :studio => <Studio rows={session.rows}/>
+          :studio => <Studio rows={saved_rows.current}/>
         }
       </tabs.Panel>
     </main>

@@ -1,7 +1,7 @@
 import ../rules/game { Game }
 import ../rules/habit { Habit }
 import ../rules/terms
-import ../session
+import ../session/saved_game
 
 // The buttons use aria-disabled, so that they keep the focus while balls come out. The rules ignore
 // a press that comes too soon.
@@ -16,7 +16,7 @@ pub view Decision(game: Game) {
   </div>
   <div class="offer">
     <p class="muted" role="status">{offer_note(game)}</p>
-    <button aria-disabled={not game.can_buy()} on.click={session.make_move(:buy_handful)}>
+    <button aria-disabled={not game.can_buy()} on.click={saved_game.make_move(:buy_handful)}>
       "See {terms.handful} more for {terms.handful_price} points"
     </button>
   </div>
@@ -36,7 +36,7 @@ view Choice(choice: Habit, is_ready: Bool) {
     aria-label={choice.title}
     aria-description={choice.summary}
     aria-disabled={not is_ready}
-    on.click={session.make_move(:guess(choice))}
+    on.click={saved_game.make_move(:guess(choice))}
   >
     <span><strong>{choice.title}</strong><small>{choice.summary}</small></span>
     <NextBall choice={choice}/>

@@ -2,7 +2,8 @@
 import widgets/shortcuts { Command }
 
 import ../rules/game { Game }
-import ../session { Move, Press }
+import ../session/saved_game { Move }
+import ../session/saved_rows { Press }
 
 pub fn commands(game: Game) -> List<Command<Move>> {
   if game.urn is none {

@@ -1,6 +1,6 @@
 import ../rules/game { Game }
 import ../rules/intuition
-import ../session
+import ../session/saved_game
 import ./decision { Decision }
 import ./keys { KeyHints }
 import ./mantel { Mantel }
@@ -10,8 +10,8 @@ import ./stage { Stage }
 // Moving the focus also brings the urn back into view on a phone. A tab that has only caught up to
 // a later reveal leaves the focus on that.
 pub fn next_urn() {
-  session.make_move(:bring_urn)
-  if session.current.urn is not none { Window.focus("stage") }
+  saved_game.make_move(:bring_urn)
+  if saved_game.current.urn is not none { Window.focus("stage") }
 }
 
 pub view Play(game: Game, on.look_in_mirror) {
@@ -25,7 +25,7 @@ pub view Play(game: Game, on.look_in_mirror) {
           // This takes the focus when the first button goes.
           <div class="moves" tabindex="-1">
             if game.can_pour_rest() {
-              <button on.click={session.make_move(:pour_rest)}>"Pour the rest"</button>
+              <button on.click={saved_game.make_move(:pour_rest)}>"Pour the rest"</button>
             }
             <button class="primary" on.click={next_urn()}>"Next urn"</button>
           </div>

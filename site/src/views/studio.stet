@@ -1,7 +1,7 @@
 // The screen where the player is the urn, and makes a row by hand.
 import ../rules/balls { Color }
 import ../rules/rows { Rows, row_size }
-import ../session
+import ../session/saved_rows
 import ../wording
 import ./findings { Findings, MarkedRow }
 import ./keys { KeyHints }
@@ -10,7 +10,7 @@ import ./row_list { RowList }
 
 // Moving the focus also brings the empty rack into view on a phone.
 fn make_another() {
-  session.change_rows(:begin_another)
+  saved_rows.change(:begin_another)
   Window.focus("studio")
 }
 
@@ -58,14 +58,14 @@ view Pad(rows: Rows) {
       <button
         class="{color.name}"
         aria-disabled={draft is none}
-        on.click={session.change_rows(:add(color))}
+        on.click={saved_rows.change(:add(color))}
       >
         {label}
       </button>
     }
     <button
       aria-disabled={draft is none or draft?.size == 0}
-      on.click={session.change_rows(:take_back)}
+      on.click={saved_rows.change(:take_back)}
     >
       "Take back"
     </button>
