@@ -1,12 +1,15 @@
 // The page's sentences that depend on numbers.
 import ./rules/balls { Color }
 import ./rules/bets
+import ./rules/coin
 import ./rules/evidence
-import ./rules/giveaway { Giveaway, fewest_usual, giveaways, long_run, most_usual }
+import ./rules/giveaway { Giveaway, giveaways }
 import ./rules/habit { Habit }
-import ./rules/intuition { Sample }
+import ./rules/intuition { Lineup, Sample }
 import ./rules/round { Round }
 import ./rules/streaks
+
+const usual_range = "{coin.fewest_usual} to {coin.most_usual}"
 
 fn whole_percent(share: F64) -> Int { (share * 100.0).round().to_int_clamped(0, 100) }
 
@@ -81,6 +84,13 @@ pub fn streak_note(row: [Color]) -> Text? {
 // Unlike a probability, a rate that was observed can be 0% or 100%.
 pub fn rate(share: F64) -> Text { "{whole_percent(share)}%" }
 
+// The repeats in the mirror's two rows, beside a coin's usual range.
+pub fn pair_comparison(lineup: Lineup) -> Text {
+  (yours, fair) = (balls.repeats(lineup.imagined), balls.repeats(lineup.fair))
+  "Your idea of fair made {yours} repeats, and the coin made {fair}. "
+    + "About 19 times in 20, a coin makes {usual_range}."
+}
+
 // How the player's idea of fair differs from the real thing, as the end of a sentence.
 pub fn leaning(fair_rate: F64, rounds: [Round]) -> Str {
   match intuition.lean(whole_percent(fair_rate), rounds) {
@@ -104,7 +114,7 @@ pub fn basis(rounds: [Round]) -> Text {
 
 // How a player's latest rows compare with a coin's.
 pub fn row_leaning(latest: Sample) -> Text {
-  (least, most) = latest.usual()
+  (least, most) = coin.usual_total(latest.rows)
   ending = match latest.lean() {
     :too_few_streaks => "you expect too few streaks. Most people lean your way."
     :too_many_streaks => "you allow too many streaks. Most people lean the other way."
@@ -136,13 +146,12 @@ pub fn giveaway_count(row: [Color]) -> Text {
 
 // The player's number, beside a coin's usual range.
 pub fn comparison(found: Giveaway, row: [Color]) -> Text {
-  usual = "{fewest_usual} to {most_usual}"
   match found {
     :too_few_repeats | :too_many_repeats =>
-      "You made {balls.repeats(row)}, and a coin usually makes {usual}."
+      "You made {balls.repeats(row)}, and a coin usually makes {usual_range}."
     :no_long_run =>
-      "Your longest is {balls.longest_run(row)}, and a coin’s is usually {long_run} or more."
+      "Your longest is {balls.longest_run(row)}, and a coin’s is usually {coin.long_run} or more."
     :predictable =>
-      "The page won {bets.right_bets(row)} bets, and against a coin it usually wins {usual}."
+      "The page won {bets.right_bets(row)} bets, and against a coin it usually wins {usual_range}."
   }
 }

@@ -1,12 +1,7 @@
 // What shows that a row of 100 balls wasn't made by a coin.
 import ./balls { Color, longest_run, repeats }
 import ./bets { right_bets }
-
-// Each of 99 even chances comes off this often in about 19 rows in 20. That goes for a coin's
-// repeats, and for the bets against it.
-pub const fewest_usual = 40
-pub const most_usual = 59
-pub const long_run = 5
+import ./coin { fewest_usual, long_run, most_usual }
 
 pub table Giveaway | title: Str {
   too_few_repeats  | "Too few repeats"

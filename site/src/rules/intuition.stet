@@ -3,6 +3,7 @@
 import random { Rng }
 
 import ./balls { Color, pairs, repeats }
+import ./coin
 import ./dice
 import ./evidence
 import ./habit { Habit }
@@ -97,15 +98,6 @@ fn Sample.average(self) -> Int {
   (2 * @total + @rows) / (2 * @rows)
 }
 
-// The least and the most that a coin's total usually is, over as many rows.
-pub fn Sample.usual(self) -> (Int, Int) {
-  match @rows {
-    1 => (40, 59)
-    2 => (85, 113)
-    else => (132, 165)
-  }
-}
-
 pub fn Sample.lean(self) -> Lean {
   claim (result == :too_few_streaks) == (@total < [40, 85, 132][@rows - 1])
   claim (result == :too_many_streaks) == (@total > [59, 113, 165][@rows - 1])
@@ -113,7 +105,7 @@ pub fn Sample.lean(self) -> Lean {
   // Nobody is told that they lean if their rows repeated from 45% to 55% of the time.
   claim if 45 * 99 * @rows <= 100 * @total <= 55 * 99 * @rows { result == :about_right }
 
-  (least, most) = @usual()
+  (least, most) = coin.usual_total(@rows)
   if @total < least {
     :too_few_streaks
   } else if @total > most {

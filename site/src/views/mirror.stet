@@ -1,8 +1,9 @@
 // The player's idea of fairness, beside the real thing.
-import ../rules/balls { Color, repeats }
+import ../rules/balls { Color }
 import ../rules/intuition { Lineup }
 import ../rules/round { Round }
 import ../rules/rows { Row }
+import ../wording
 import ./guess_map { GuessMap }
 import ./mantel { Mantel }
 import ./rack { Strip }
@@ -58,7 +59,7 @@ view Deal(rounds: List<Round>, finished: List<Row>, on.again) {
           if @has_picked_fair is none {
             "One is a hundred coin tosses. The other was made to match your idea of fair."
           } else {
-            {comparison(@lineup)}
+            {wording.pair_comparison(@lineup)}
           }
         </p>
       </div>
@@ -90,11 +91,6 @@ table title(has_picked_fair: Bool?) -> Str {
 table row_name(is_fair: Bool) -> Str {
   true  => "Truly fair"
   false => "Your idea of fair"
-}
-
-fn comparison(lineup: Lineup) -> Text {
-  "Your idea of fair made {repeats(lineup.imagined)} repeats, and the coin made {repeats(lineup.fair)}. "
-    + "About 19 times in 20, a coin makes 40 to 59."
 }
 
 view Candidate(letter: Str, row: [Color], name: Str?, on.pick) {
