@@ -4,9 +4,12 @@ import ./rules/bets
 import ./rules/coin
 import ./rules/evidence
 import ./rules/giveaway { Giveaway, giveaways }
+import ./rules/guess_reading
 import ./rules/habit { Habit }
-import ./rules/intuition { Lineup, Sample }
+import ./rules/intuition { Reading }
+import ./rules/lineup { Lineup }
 import ./rules/round { Round }
+import ./rules/row_reading { Sample }
 import ./rules/streaks
 
 const usual_range = "{coin.fewest_usual} to {coin.most_usual}"
@@ -91,29 +94,26 @@ pub fn pair_comparison(lineup: Lineup) -> Text {
     + "About 19 times in 20, a coin makes {usual_range}."
 }
 
-// How the player's idea of fair differs from the real thing, as the end of a sentence.
-pub fn leaning(fair_rate: F64, rounds: [Round]) -> Str {
-  match intuition.lean(whole_percent(fair_rate), rounds) {
+// How the player's idea of fair differs from the real thing.
+pub fn leaning(reading: Reading, rounds: [Round]) -> Text {
+  match reading.source {
+    :guesses => leaning_of_guesses(reading.rate, rounds)
+    :rows(latest) => leaning_of_rows(latest)
+  }
+}
+
+fn leaning_of_guesses(fair_rate: F64, rounds: [Round]) -> Text {
+  ending = match guess_reading.lean(whole_percent(fair_rate), rounds) {
     :too_few_streaks => "real randomness is streakier than you expect. Most people lean your way."
     :about_right => "you’re close. Most people expect fewer streaks than chance really makes."
     :too_many_streaks => "you allow more streaks than chance makes. Most people lean the other way."
     :unclear => "there’s a gap, but it may just be the luck of the urns that you were dealt."
   }
+
+  "A fair urn repeats 50% of the time, so {ending}"
 }
 
-// What the estimate of the player's idea of fair rests on.
-pub fn basis(rounds: [Round]) -> Text {
-  count = rounds.count(round => round.guess == :fair)
-  if count == 0 {
-    return "You haven’t called an urn fair yet, so this is a rough reading from your other guesses."
-  }
-
-  "Your rate comes from the {count.with_noun("urn", "urns")} you called fair. "
-    + "The more you play, the better the likeness."
-}
-
-// How a player's latest rows compare with a coin's.
-pub fn row_leaning(latest: Sample) -> Text {
+fn leaning_of_rows(latest: Sample) -> Text {
   (least, most) = coin.usual_total(latest.rows)
   ending = match latest.lean() {
     :too_few_streaks => "you expect too few streaks. Most people lean your way."
@@ -122,14 +122,23 @@ pub fn row_leaning(latest: Sample) -> Text {
   }
 
   repeats = latest.total.with_noun("repeat", "repeats")
-  "You made {repeats} in {latest.rows.with_noun("row", "rows")}. "
+  "A fair urn repeats 50% of the time. "
+    + "You made {repeats} in {latest.rows.with_noun("row", "rows")}. "
     + "A coin usually makes {least} to {most}, so {ending}"
 }
 
-// What the estimate rests on, once there are rows.
-pub fn row_basis(latest: Sample, rounds: [Round]) -> Text {
-  "Your rate comes from your {latest.rows.with_noun("finished row", "latest rows")}. "
-    + "Your guesses, on the map, would put it at {rate(intuition.fair_rate(rounds))}."
+// What the estimate of the player's idea of fair rests on.
+pub fn basis(reading: Reading, rounds: [Round]) -> Text {
+  count = rounds.count(round => round.guess == :fair)
+  match reading.source {
+    :rows(latest) =>
+      "Your rate comes from your {latest.rows.with_noun("finished row", "latest rows")}. "
+        + "Your guesses, on the map, would put it at {rate(guess_reading.fair_rate(rounds))}."
+    :guesses if count == 0 =>
+      "You haven’t called an urn fair yet, so this is a rough reading from your other guesses."
+    :guesses => "Your rate comes from the {count.with_noun("urn", "urns")} you called fair. "
+      + "The more you play, the better the likeness."
+  }
 }
 
 pub const passes = "Could pass for a coin"

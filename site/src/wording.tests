@@ -12,8 +12,8 @@ test "a toss-up is explained as one" {
 test "a rate within five points of a half is close" {
   wary = [played("GGGBBGGBBG", :fair, :streaky)]
   lax = [played("GGGGGBBBBB", :fair, :fair)]
-  expect leaning(0.44, wary).contains("streakier than you expect")
-  expect leaning(0.45, wary).contains("you’re close")
-    and leaning(0.55, lax).contains("you’re close")
-  expect leaning(0.56, lax).contains("you allow more streaks")
+  expect leaning_of_guesses(0.44, wary).contains("streakier than you expect")
+  expect leaning_of_guesses(0.45, wary).contains("you’re close")
+    and leaning_of_guesses(0.55, lax).contains("you’re close")
+  expect leaning_of_guesses(0.56, lax).contains("you allow more streaks")
 }

@@ -1,7 +1,7 @@
 // Where the mirror's row came from, and every urn, placed by its repeat rate and the player's
 // guess.
 import ../rules/habit { Habit }
-import ../rules/intuition { Sample }
+import ../rules/intuition { Reading }
 import ../rules/round { Round }
 import ../rules/stacks { Stack }
 import ../wording
@@ -15,25 +15,20 @@ const count_offset = 40
 
 fn lane_middle(guess: Habit) -> Int { Int(guess) * lane_height + lane_height / 2 }
 
-pub view GuessMap(rounds: [Round], sample: Sample?) {
-  rate = sample?.rate() else intuition.fair_rate(rounds)
+pub view GuessMap(rounds: [Round], reading: Reading) {
+  rate = wording.rate(reading.rate)
 
   <section class="guess-map panel">
     <div class="reading">
-      <h2>"To you, fair repeats {wording.rate(rate)} of the time"</h2>
-      if sample is some(latest) {
-        <p>"A fair urn repeats 50% of the time. {wording.row_leaning(latest)}"</p>
-        <p class="muted">{wording.row_basis(latest, rounds)}</p>
-      } else {
-        <p>"A fair urn repeats 50% of the time, so {wording.leaning(rate, rounds)}"</p>
-        <p class="muted">{wording.basis(rounds)}</p>
-      }
+      <h2>"To you, fair repeats {rate} of the time"</h2>
+      <p>{wording.leaning(reading, rounds)}</p>
+      <p class="muted">{wording.basis(reading, rounds)}</p>
     </div>
     <figure>
       <svg height={height} role="img" aria-label="Your guesses, by how often each urn repeated">
         <Axes/>
-        <line class="yours" x1={wording.rate(rate)} x2={wording.rate(rate)} y2={height}/>
-        <text class="you" x={wording.rate(rate)} y="-10">"you"</text>
+        <line class="yours" x1={rate} x2={rate} y2={height}/>
+        <text class="you" x={rate} y="-10">"you"</text>
         for guess in Habit.all {
           for place, stack in stacks.lane(rounds, guess) key place {
             <Dots stack={stack} place={place} y={lane_middle(guess)}/>

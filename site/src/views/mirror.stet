@@ -1,6 +1,7 @@
 // The player's idea of fairness, beside the real thing.
 import ../rules/balls { Color }
-import ../rules/intuition { Lineup }
+import ../rules/intuition { Reading }
+import ../rules/lineup { Lineup }
 import ../rules/round { Round }
 import ../rules/rows { Row }
 import ../wording
@@ -13,7 +14,9 @@ import ./tally { Tally }
 pub view Mirror(rounds: List<Round>, finished: List<Row>, on.make_row) {
   var deal_number = 1
   live missing = intuition.urns_needed - rounds.size
-  source = if finished.is_empty() { "guesses" } else { "latest rows" }
+  live reading = Reading(rounds, finished)
+  goes_by_guesses = @reading.source == :guesses
+  source = if goes_by_guesses { "guesses" } else { "latest rows" }
 
   if @missing > 0 {
     <section class="panel">
@@ -25,9 +28,9 @@ pub view Mirror(rounds: List<Round>, finished: List<Row>, on.make_row) {
       <Mantel rounds={rounds}/>
     </section>
   } else {
-    <Deal key={@deal_number} rounds={rounds} finished={finished} on.again={@deal_number += 1}/>
+    <Deal key={@deal_number} rounds={rounds} reading={@reading} on.again={@deal_number += 1}/>
   }
-  if finished.is_empty() {
+  if goes_by_guesses {
     <section class="invitation panel">
       <p class="muted">
         "Guesses say only so much. Make a row of your own, and the mirror will go by that."
@@ -38,13 +41,14 @@ pub view Mirror(rounds: List<Round>, finished: List<Row>, on.make_row) {
 }
 
 // The rows have no names or tallies until the player has picked one. A deal keeps the rounds and
-// rows that it began with, since a row that changed with another tab's move would give itself away.
-view Deal(rounds: List<Round>, finished: List<Row>, on.again) {
+// the reading that it began with, since a row that changed with another tab's move would give
+// itself away.
+view Deal(rounds: List<Round>, reading: Reading, on.again) {
   var dealt_from = rounds
-  var made_rows = finished
+  var dealt_reading = reading
   var seed = Random.bytes(8).load_le64(0)
   var has_picked_fair: Bool? = none
-  live lineup = Lineup(@dealt_from, @made_rows, @seed)
+  live lineup = Lineup(@dealt_reading, @seed)
 
   fn pick(is_fair: Bool) {
     @has_picked_fair = is_fair
@@ -78,7 +82,7 @@ view Deal(rounds: List<Round>, finished: List<Row>, on.again) {
     </div>
   </section>
   if @has_picked_fair is not none {
-    <GuessMap rounds={@dealt_from} sample={intuition.sample(@made_rows)}/>
+    <GuessMap rounds={@dealt_from} reading={@dealt_reading}/>
   }
 }
 
