@@ -189,7 +189,7 @@ test "the list and a reopened row fit the window" {
   for width in [340, 390, 820, 1280] {
     tab.resize(width, 660)
     expect not tab.overflows_horizontally(css("html"))
-    expect not tab.overflows_horizontally(css(".ledger"))
+    expect not tab.overflows_horizontally(css(".history"))
     expect tab.bounding_box(css("tbody tr:first-child .verdict")).width > 200.0
     tab.click("Reopen row 2")
     box = tab.bounding_box(role(:dialog))

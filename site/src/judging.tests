@@ -90,7 +90,7 @@ test "each urn keeps its own balls, colors and look when the table is sorted" {
   tab.click("Review")
   tab.click("Verdict")
   expect tab.texts(css("tbody td:first-child")) == ["Urn 4", "Urn 3", "Urn 1", "Urn 2"]
-  expect tab.texts(css("tbody .seen")) == ["2 8", "3 7", "5 5", "4 6"]
+  expect tab.texts(css("tbody .shown")) == ["2 8", "3 7", "5 5", "4 6"]
   expect tab.texts(css("tbody .verdict.sensible")) == sensible
   expect tab.texts(css("tbody .habit.streaky")) == List.filled(4, "Streaky")
   expect tab.texts(css("tbody .habit.fair")) == List.filled(3, "Fair")

@@ -143,8 +143,7 @@ pub fn basis(reading: Reading, rounds: [Round]) -> Text {
 
 pub const passes = "Could pass for a coin"
 
-pub fn row_verdict(row: [Color]) -> Text {
-  found = giveaways(row)
+pub fn row_verdict(found: [Giveaway]) -> Text {
   if found.is_empty() { passes } else { found.map(one => one.title).join(" · ") }
 }
 

@@ -2,14 +2,12 @@
 import fields
 import icons { Icon }
 import extra/data_table
-import widgets/dialog
 
 import ../rules/round { Round }
 import ../wording
+import ./history { EntryDialog, History, VerdictTag }
 import ./rack { Strip }
 import ./revelation { Reveal }
-
-pub const rows_on_first_page = data_table.Query {}.page_size
 
 // Below this width, 20 balls to a shelf would be too small to read.
 const narrow = "(width < 73rem)"
@@ -39,8 +37,6 @@ pub view Ledger(rounds: List<Round>) {
     data_table.column("verdict", "Verdict"),
     data_table.column("points", "Points", numeric: true),
   ]
-  live table =
-    data_table.table(@entries, entry => "{entry.number}", @columns, default_sort: "-number")
 
   task follow_width {
     loop {
@@ -49,7 +45,13 @@ pub view Ledger(rounds: List<Round>) {
     }
   }
 
-  <data_table.Table table={@table} label="Your urns" class="ledger">
+  <History
+    entries={@entries}
+    number_of={entry => entry.number}
+    columns={@columns}
+    label="Your urns"
+    class="ledger"
+  >
     view cell(entry, field) {
       round = rounds.get(entry.number - 1) else return
       match field {
@@ -63,25 +65,20 @@ pub view Ledger(rounds: List<Round>) {
         "balls" => <Balls round={round} columns={if @is_narrow { 10 } else { 20 }}/>
         "guess" => <span class="habit {round.guess.name}">{entry.guess}</span>
         "habit" => <span class="habit {round.habit.name}">{entry.habit}</span>
-        "verdict" => <span class="verdict" class.sensible={round.verdict().is_sensible}>
-          {entry.verdict}
-        </span>
+        "verdict" => <VerdictTag title={entry.verdict} is_good={round.verdict().is_sensible}/>
         else => "{wording.signed(entry.points)}"
       }
     }
-  </data_table.Table>
-  if rounds.size > rows_on_first_page { <data_table.Footer table={@table}/> }
+  </History>
   if @replayed is some(number) and rounds.get(number - 1) is some(round) {
-    <dialog.Dialog class="replay" aria-label="Urn {number}" on.close={@replayed = none}>
-      <div class="panel">
-        <Reveal round={round}><button on.click={@replayed = none}>"Close"</button></Reveal>
-      </div>
-    </dialog.Dialog>
+    <EntryDialog class="replay" aria-label="Urn {number}" on.close={@replayed = none}>
+      <Reveal round={round}><button on.click={@replayed = none}>"Close"</button></Reveal>
+    </EntryDialog>
   }
 }
 
 view Balls(round: Round, columns: Int) {
-  <div class="seen">
+  <div class="shown">
     <Strip row={round.shown()} columns={columns} poured={round.poured.size}/>
     if not round.poured.is_empty() {
       <p class="pour-note muted">

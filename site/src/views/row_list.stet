@@ -1,24 +1,26 @@
 // The table of finished rows. Choosing one shows its result again.
 import fields
 import extra/data_table
-import widgets/dialog
 
 import ../rules/balls
 import ../rules/bets
+import ../rules/giveaway { giveaways }
 import ../rules/rows { Row }
 import ../wording
 import ./findings { Findings, MarkedRow }
-import ./ledger { rows_on_first_page }
+import ./history { EntryDialog, History, VerdictTag }
 
-pub data Entry { number: Int, repeats: Int, right_bets: Int, verdict: Text }
+pub data Entry { number: Int, repeats: Int, right_bets: Int, verdict: Text, passes: Bool }
 pub Entry is fields.Fields
 
 fn Entry.new(number: Int, row: Row) -> Entry {
+  found = giveaways(row)
   Entry {
     number,
     repeats: balls.repeats(row),
     right_bets: bets.right_bets(row),
-    verdict: wording.row_verdict(row),
+    verdict: wording.row_verdict(found),
+    passes: found.is_empty(),
   }
 }
 
@@ -31,12 +33,15 @@ pub view RowList(finished: List<Row>) {
     data_table.column("right_bets", "Right bets", numeric: true),
     data_table.column("verdict", "Verdict"),
   ]
-  live table =
-    data_table.table(@entries, entry => "{entry.number}", @columns, default_sort: "-number")
 
   <section class="row-list panel">
     <h2>"Your finished rows"</h2>
-    <data_table.Table table={@table} label="Your finished rows" class="ledger">
+    <History
+      entries={@entries}
+      number_of={entry => entry.number}
+      columns={@columns}
+      label="Your finished rows"
+    >
       view cell(entry, field) {
         match field {
           "number" => <button
@@ -46,25 +51,21 @@ pub view RowList(finished: List<Row>) {
           >
             "Row {entry.number}"
           </button>
-          "verdict" => <span class="verdict" class.sensible={entry.verdict == wording.passes}>
-            {entry.verdict}
-          </span>
-          else => "{@table.cell_text(entry, field)}"
+          "repeats" => "{entry.repeats}"
+          "right_bets" => "{entry.right_bets}"
+          else => <VerdictTag title={entry.verdict} is_good={entry.passes}/>
         }
       }
-    </data_table.Table>
-    if finished.size > rows_on_first_page { <data_table.Footer table={@table}/> }
+    </History>
   </section>
   if @reopened is some(number) and finished.get(number - 1) is some(row) {
-    <dialog.Dialog class="reopened" aria-label="Row {number}" on.close={@reopened = none}>
-      <div class="panel">
-        <header>
-          <h2>"Row {number}"</h2>
-          <button on.click={@reopened = none}>"Close"</button>
-        </header>
-        <div class="marked"><MarkedRow row={row}/></div>
-        <Findings row={row}/>
-      </div>
-    </dialog.Dialog>
+    <EntryDialog class="reopened" aria-label="Row {number}" on.close={@reopened = none}>
+      <header>
+        <h2>"Row {number}"</h2>
+        <button on.click={@reopened = none}>"Close"</button>
+      </header>
+      <div class="marked"><MarkedRow row={row}/></div>
+      <Findings row={row}/>
+    </EntryDialog>
   }
 }
