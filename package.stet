@@ -23,7 +23,7 @@ limits site
   only site/src/session/ may use site/src/session/old_save.stet
 
   // The saved form of a game has the habit in it too.
-  only site/src/session/ may use Storage
+  only site/src/session/saved_game, site/src/session/saved_rows, site/src/session/old_save, site/src/session/opening may use Storage
   nobody may use json.encode, json.encode_to, json.encode_raw, json.any_encode
   nobody may use json.encode_deep, json.encode_deep_to, json.fill, json.fill_raw, json.Writer.put
 
