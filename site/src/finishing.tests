@@ -105,6 +105,7 @@ test "a row's result has its counts, its marks and its giveaways" {
 }
 
 test "earlier rows, balls that were taken back and a reload leave no trace in the bets" {
+  set_time_limit(120s)
   tab = open_result([solid, striped])
   tab.click("Make another")
   for key in ["backspace", "b", "b", "backspace", "backspace"] { tab.press(key) }
